@@ -1,0 +1,76 @@
+// The star list and the constellation lines.
+import csv
+import ./geometry { Vector, angle_between }
+import ./input { Mistake, mistake_at }
+import ./sky
+
+// `name` is empty for a star that has none.
+pub data Star { id: Text, name: Text, position: Vector, magnitude: F64 }
+
+// `lines` and `stars` hold positions in the catalog's list of stars. `stars` begins with those that
+// are nearest to `center`.
+pub data Constellation { name: Text, lines: List<(Size, Size)>, stars: List<Size>, center: Vector }
+
+// The brightest stars come first.
+pub type Catalog {
+  pub readonly stars: List<Star>,
+  pub readonly constellations: List<Constellation>,
+}
+
+type Hours = F64 where 0.0 <= it <= 24.0, "must be in hours, from 0 to 24"
+type Magnitude = F64 where it.is_finite(), "must be a number"
+type Word = Text where not it.is_empty() and not it.contains(" "), "must be one word"
+type Name = Text where not it.is_empty(), "can't be blank"
+
+data StarRow is csv.Csv { id: Word, name: Text?, ra: Hours, dec: sky.Latitude, mag: Magnitude }
+data LineRow is csv.Csv { constellation: Name, stars: Text }
+
+// Reads a star list, as a catalog that has no constellations yet.
+pub fn Catalog.read(text: Str) -> Catalog {
+  var stars = List<Star>(), ids = Set<Text>()
+  for (line, row) in input.rows<StarRow>(text, ["name"]) {
+    if not ids.add(row.id) { fail mistake_at(line, "the id {row.id} is used twice") }
+    position = sky.celestial(row.ra, row.dec)
+    stars.push(Star { id: row.id, name: row.name else "", position, magnitude: row.mag })
+  }
+
+  if stars.is_empty() { fail Mistake { message: "there are no stars" } }
+  stars.sort_by(star => star.magnitude)
+  Catalog { stars, constellations: [] }
+}
+
+// Reads constellation lines. Each row is one stroke of the pen, through two or more stars.
+pub fn Catalog.read_lines(edit self, text: Str) {
+  var by_id = Map<Text, Size>(), figures = Map<Text, List<(Size, Size)>>()
+  for index, star in @stars { by_id[star.id] = index }
+
+  for (line, row) in input.rows<LineRow>(text) {
+    var stroke = List<Size>()
+    for id in row.stars.words() {
+      stroke.push(by_id.get(id) else fail mistake_at(line, "no star has the id {id}"))
+    }
+
+    if stroke.size < 2 { fail mistake_at(line, "a line needs two or more stars") }
+    for i in 1..stroke.size {
+      (from, to) = (@stars[stroke[i - 1]], @stars[stroke[i]])
+      if angle_between(from.position, to.position) > 179.999 {
+        fail mistake_at(line, "{from.id} is opposite {to.id}, so no one line joins them")
+      }
+
+      figures.get_or_insert(row.constellation, []).push((stroke[i - 1], stroke[i]))
+    }
+  }
+
+  @constellations = figures.map((name, lines) => @constellation(name, lines))
+}
+
+fn Catalog.constellation(self, name: Str, lines: [(Size, Size)]) -> Constellation {
+  var members = Set<Size>(), sum = Vector.zero()
+  for (from, to) in lines { members.extend([from, to]) }
+  for index in members { sum += @stars[index].position }
+
+  // A figure that rings the whole sky has no middle, so one of its stars stands in.
+  center = sum.normalize() else @stars[lines[0].0].position
+  stars = members.keys().sorted_by(index => angle_between(@stars[index].position, center))
+  Constellation { name, lines, stars, center }
+}

@@ -1,0 +1,72 @@
+import ./samples
+
+const header = "id,name,ra,dec,mag\n"
+const three_stars = header + "a,Faint,0,0,5\nb,,1,0,2\nc,Bright,2,0,-1\n"
+
+fn problem_with(stars: Str, lines: Str = "") -> Text {
+  {
+    var catalog = Catalog.read(stars)
+    catalog.read_lines("constellation,stars\n{lines}")
+  } catch e {
+    return e.message
+  }
+
+  "none"
+}
+
+test "the brightest stars come first" {
+  expect Catalog.read(three_stars).stars.map(star => star.id) == ["c", "b", "a"]
+}
+
+test "a spreadsheet's habits are accepted" {
+  catalog = Catalog.read("\u{feff}ID, RA, Dec, Mag, Notes\r\n,,,,\r\nx, 6, 0, 1,\"a, b\"\r\n")
+  expect catalog.stars.size == 1 and catalog.stars[0].name == ""
+  expect angle_between(catalog.stars[0].position, geometry.y_axis) < 1e-9
+}
+
+test "rows with one name make one constellation" {
+  var catalog = Catalog.read(three_stars)
+  catalog.read_lines("constellation,stars\nKite,a b c\nBar,a b\nKite,c a\n")
+  expect catalog.constellations.map(figure => figure.name) == ["Kite", "Bar"]
+  expect catalog.constellations[0].lines == [(2, 1), (1, 0), (0, 2)]
+  expect catalog.constellations[0].stars[0] == 1
+}
+
+test "a constellation across 0 hours has its center there" {
+  var catalog = Catalog.read(header + "a,,23,0,1\nb,,1,0,1\n")
+  catalog.read_lines("constellation,stars\nSeam,a b\n")
+  expect angle_between(catalog.constellations[0].center, geometry.x_axis) < 1e-9
+}
+
+test "a mistake is reported with its line" {
+  expect problem_with(three_stars, "Kite,a b\n") == "none"
+  expect problem_with(header) == "there are no stars"
+  expect problem_with(three_stars + "a,,3,0,1\n") == "line 5: the id a is used twice"
+  expect problem_with(three_stars, "Kite,a b\nKite,a z\n") == "line 3: no star has the id z"
+  expect problem_with(three_stars, "Kite,a\n") == "line 2: a line needs two or more stars"
+  expect problem_with(header + "a,,0,0,1\nb,,12,0,1\n", "Bar,a b\n")
+    == "line 2: a is opposite b, so no one line joins them"
+}
+
+test "a bad cell is refused" {
+  row = each(
+    "a,,88.8,7,1",
+    "a,,5,91,1",
+    "a,,5,7,",
+    "a,,5,7,NaN",
+    "a,,5,7,1e999",
+    "a b,,5,7,1",
+    "a,,5",
+  )
+  expect problem_with(header + row).contains("line 2")
+}
+
+test "the sample sky loads, and none of its lines strays across the sky" {
+  var catalog = Catalog.read(samples.stars)
+  catalog.read_lines(samples.lines)
+  for figure in catalog.constellations {
+    for (from, to) in figure.lines {
+      expect angle_between(catalog.stars[from].position, catalog.stars[to].position) < 26.0
+    }
+  }
+}

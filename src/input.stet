@@ -1,0 +1,32 @@
+// What the readers of the presenter's files share.
+import csv
+
+// A mistake in what was read, in words for whoever has to mend it.
+pub data Mistake { message: Text }
+
+pub fn mistake_at(line: Int, message: Str) -> Mistake {
+  Mistake { message: "line {line}: {message}" }
+}
+
+// Returns each row of a CSV file with the line that it's on. `optional` names the columns that the
+// file may leave out.
+pub fn rows<T: csv.Csv + Owned>(text: Str, optional: [Str] = []) -> List<(Int, T)> {
+  options = csv.RecordOptions { allow_missing: optional, trim_cells: true }
+  var found = List<(Int, T)>()
+  {
+    var reader = csv.named_reader(text, ',')
+    reader.rename_columns(name => name.trim().lower_ascii())
+    while reader.next() {
+      // A spreadsheet saves a blank row as commas.
+      if reader.row.all(cell => cell.is_blank()) { continue }
+      found.push((reader.line, reader.decode<T>(options)))
+    }
+  } catch e {
+    fail match e {
+      csv.ParseError(problem) => Mistake { message: "{problem}" }
+      csv.RecordError(problem) => Mistake { message: "{problem}" }
+    }
+  }
+
+  found
+}
