@@ -20,10 +20,9 @@ pub type Catalog {
 type Hours = F64 where 0.0 <= it <= 24.0, "must be in hours, from 0 to 24"
 type Magnitude = F64 where it.is_finite(), "must be a number"
 type Word = Text where not it.is_empty() and not it.contains(" "), "must be one word"
-type Name = Text where not it.is_empty(), "can't be blank"
 
 data StarRow is csv.Csv { id: Word, name: Text?, ra: Hours, dec: sky.Latitude, mag: Magnitude }
-data LineRow is csv.Csv { constellation: Name, stars: Text }
+data LineRow is csv.Csv { constellation: input.Name, stars: Text }
 
 // Reads a star list, as a catalog that has no constellations yet.
 pub fn Catalog.read(text: Str) -> Catalog {

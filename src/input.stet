@@ -1,6 +1,8 @@
 // What the readers of the presenter's files share.
 import csv
 
+pub type Name = Text where not it.is_empty(), "can't be blank"
+
 // A mistake in what was read, in words for whoever has to mend it.
 pub data Mistake { message: Text }
 

@@ -1,5 +1,6 @@
 // Where the stars are for a place and a time. The formulas are from Meeus, Astronomical Algorithms,
 // chapters 12, 13 and 21. Refraction, nutation and the stars' own motions are left out.
+import json { Json }
 import ./geometry { Matrix, Vector, cos, rotation, sin, vector, x_axis, y_axis, z_axis }
 
 pub type Latitude = F64 where -90.0 <= it <= 90.0, "must be from -90 to 90"
@@ -7,6 +8,8 @@ pub type Longitude = F64 where -180.0 <= it <= 180.0, "must be from -180 to 180"
 
 // North and east are positive.
 pub data Place { latitude: Latitude, longitude: Longitude }
+
+pub Place is Json
 
 // Noon on 1 January 2000, the date that star lists give positions for.
 const j2000 = Moment.from_ms(946_728_000_000)

@@ -1,0 +1,97 @@
+// The dome, its seats and its obstructions. Room coordinates are in meters from the center of the
+// dome's sphere: x is to the audience's right, y is toward the front and z is up.
+import csv
+import json { Json }
+import unicode
+import ./geometry { Matrix, Vector, direction, rotate, rotation, vector, x_axis, z_axis }
+import ./input { Mistake, mistake_at }
+import ./obstruction { Extent, Meters, Obstruction }
+import ./sky { Place }
+
+pub type Acute = F64 where 0.0 <= it <= 90.0, "must be in degrees, from 0 to 90"
+pub type Turn = F64 where 0.0 <= it <= 180.0, "must be in degrees, from 0 to 180"
+pub type Bearing = F64 where -360.0 <= it <= 360.0, "must be in degrees, from -360 to 360"
+
+// How far a head can comfortably move from where the seat rests it.
+pub data Neck { turn: Turn, up: Acute, down: Acute }
+
+// A hemisphere that's tipped down at the front by `tilt`. `front` is the compass direction that the
+// show begins with there, and `place` is where it begins on Earth.
+pub data Dome {
+  radius: Extent,
+  tilt: Acute,
+  front: Bearing = 180.0,
+  place: Place,
+  neck: Neck,
+  obstructions: List<Obstruction> = [],
+}
+
+pub Dome is Json
+
+// `facing` is clockwise from the front, and `recline` is how far above level a resting head looks.
+pub data Seat { name: Text, eye: Vector, facing: Bearing, recline: Acute }
+
+pub type Theater { pub readonly dome: Dome, pub readonly seats: List<Seat> }
+  claim @seats.size > 0
+
+// The least room that a head needs between its eyes and the dome.
+const headroom = 0.1
+
+data SeatRow is csv.Csv {
+  seat: input.Name,
+  x: Meters,
+  y: Meters,
+  z: Meters,
+  facing: Bearing?,
+  recline: Acute?,
+}
+
+// Unknown fields are refused, since a misspelled "obstructions" would clear every sightline.
+pub fn Dome.read(text: Str) -> Dome {
+  json.decode_strict<Dome>(text) catch e { fail Mistake { message: "{e}" } }
+}
+
+pub fn Theater.read(take dome: Dome, seat_list: Str) -> Theater {
+  var seats = List<Seat>(), names = Set<Text>()
+  for (line, row) in input.rows<SeatRow>(seat_list, ["facing", "recline"]) {
+    eye = vector(row.x, row.y, row.z)
+    if not names.add(unicode.name_key(row.seat)) {
+      fail mistake_at(line, "seat {row.seat} is listed twice")
+    }
+
+    if not dome.covers(eye) {
+      fail mistake_at(line, "seat {row.seat} isn't under the dome")
+    }
+
+    seats.push(Seat {
+      name: row.seat,
+      eye,
+      facing: row.facing else 0.0,
+      recline: row.recline else 0.0,
+    })
+  }
+
+  if seats.is_empty() { fail Mistake { message: "there are no seats" } }
+  Theater { dome, seats }
+}
+
+// The direction from the dome's center to its top.
+pub fn Dome.pole(self) -> Vector { direction(0.0, 90.0 - @tilt) }
+
+// Whether an eye is inside the dome or straight below its opening. From anywhere else, the dome's
+// own edge could hide a part of it.
+fn Dome.covers(self, eye: Vector) -> Bool {
+  depth_below_rim = max(-eye.dot(@pole()), 0.0)
+  (eye + @pole() * depth_below_rim).length() <= @radius - headroom
+}
+
+// Turns a direction in the sky (x east, y north, z up) into one in the room, when the compass
+// direction `front` is at the front of the dome.
+pub fn Dome.from_horizon(self, front: F64) -> Matrix {
+  rotation(x_axis, -@tilt).times(rotation(z_axis, front))
+}
+
+// Turns a direction in the room into one as the seat has it, with y along the resting gaze.
+pub fn Seat.from_room(self, v: Vector) -> Vector {
+  rotate(rotate(v, z_axis, @facing), x_axis, -@recline)
+}

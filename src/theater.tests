@@ -1,0 +1,56 @@
+import ./geometry { angle_between, y_axis }
+import ./samples
+
+fn problem_with(dome: Str, seats: Str = "A1,0,0,0,,\n") -> Text {
+  _ = Theater.read(Dome.read(dome), "seat,x,y,z,facing,recline\n{seats}") catch e {
+    return e.message
+  }
+
+  "none"
+}
+
+test "the sample theater loads with every seat and obstruction" {
+  theater = Theater.read(Dome.read(samples.dome), samples.seats)
+  expect theater.seats.size == samples.seats.trim().lines().size - 1
+  expect theater.dome.obstructions.size == 4
+}
+
+test "a seat faces the front and is upright unless it says otherwise" {
+  theater = Theater.read(Dome.read(samples.dome), "seat,x,y,z\nA1,1,2,-3\n")
+  expect theater.seats
+    == [Seat { name: "A1", eye: vector(1.0, 2.0, -3.0), facing: 0.0, recline: 0.0 }]
+}
+
+test "a mistake in the seats is reported" {
+  expect problem_with(samples.dome) == "none"
+  expect problem_with(samples.dome, "") == "there are no seats"
+  expect problem_with(samples.dome, "A1,0,0,0,,\na1,1,0,0,,\n") == "line 3: seat a1 is listed twice"
+  expect problem_with(samples.dome, "A1,7.5,0,-1,,\n") == "line 2: seat A1 isn't under the dome"
+  expect problem_with(samples.dome, "A1,0,0,7.45,,\n") == "line 2: seat A1 isn't under the dome"
+  expect problem_with(samples.dome, "A1,7,0,-5,,\n") == "none"
+  expect problem_with(samples.dome, "A1,0,0,0,0,95\n").contains("from 0 to 90")
+  expect problem_with(samples.dome, "A1,0,,0,0,0\n").contains("line 2")
+}
+
+test "a mistake in the dome is reported" {
+  expect problem_with(samples.dome.replace("obstructions", "obstacles"))
+    == "line 7: the name at column 3 isn't allowed here"
+  expect problem_with(samples.dome.replace(`"tilt": 20`, `"tilt": 120`)).contains("tilt")
+  expect problem_with(samples.dome.replace("0.7", "-0.7")).contains("radius")
+  expect problem_with(samples.dome.replace("sphere", "cone")).contains("type")
+}
+
+test "facing south, the front dips by the tilt, and west is on the right" {
+  dome = Dome.read(samples.dome)
+  to_room = dome.from_horizon(180.0)
+  expect angle_between(to_room.apply(direction(180.0, 0.0)), direction(0.0, -20.0)) < 1e-9
+  expect angle_between(to_room.apply(direction(270.0, 0.0)), x_axis) < 1e-9
+  expect angle_between(to_room.apply(z_axis), dome.pole()) < 1e-9
+  expect angle_between(dome.from_horizon(90.0).apply(direction(180.0, 0.0)), x_axis) < 1e-9
+}
+
+test "a seat's resting gaze follows its facing and recline" {
+  seat = Seat { name: "A1", eye: Vector.zero(), facing: 40.0, recline: 25.0 }
+  expect angle_between(seat.from_room(direction(40.0, 25.0)), y_axis) < 1e-9
+  expect angle_between(seat.from_room(direction(130.0, 0.0)), x_axis) < 1e-9
+}
