@@ -1,0 +1,36 @@
+// How the whole audience sees an object.
+import ./geometry { Vector }
+import ./sightline { Category, Sight }
+import ./theater { Theater }
+
+// Returns the sight from each seat, in the order of the seats.
+pub fn survey(theater: Theater, points: [Vector]) -> List<Sight> {
+  require points.size > 0
+
+  claim result.size == theater.seats.size
+  claim every i, seat in theater.seats {
+    identical(result[i], sightline.sight(theater.dome, seat, points))
+  }
+
+  theater.seats.map(seat => sightline.sight(theater.dome, seat, points))
+}
+
+pub data Count { seats: Size, comfortable: Size }
+
+pub fn count(sights: [Sight], category: Category) -> Count {
+  claim result.comfortable <= result.seats
+
+  Count {
+    seats: sights.count(sight => sight.category == category),
+    comfortable: sights.count(sight => sight.category == category and sight.is_comfortable()),
+  }
+}
+
+// No seat is left out of the four counts, and none is in two of them.
+pub proof fn every_seat_is_counted_once(sights: [Sight]) {
+  claim count(sights, :ahead).seats
+      + count(sights, :overhead).seats
+      + count(sights, :behind).seats
+      + count(sights, :hidden).seats
+    == sights.size
+}
