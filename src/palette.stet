@@ -1,0 +1,26 @@
+// The colors of everything on the screen.
+import extra/tui { Color, Style }
+
+pub table Ink | color: Color   | is_bold: Bool {
+  text        | :numbered(252) | false
+  heading     | :numbered(231) | true
+  muted       | :numbered(245) | false
+  bright_star | :numbered(230) | true
+  star        | :numbered(254) | false
+  star_name   | :numbered(152) | false
+  figure      | :numbered(68)  | false
+  figure_name | :numbered(104) | false
+  sunken      | :numbered(241) | false
+  rim         | :numbered(137) | false
+  compass     | :numbered(215) | true
+}
+
+pub table Backdrop | color: Color {
+  panel            | :numbered(234)
+  sky              | :rgb(6, 10, 30)
+  ground           | :rgb(30, 26, 24)
+}
+
+pub fn style(ink: Ink, backdrop: Backdrop = :panel) -> Style {
+  Style { color: ink.color, background: backdrop.color, bold: ink.is_bold }
+}

@@ -1,0 +1,41 @@
+fn blank() -> Sheet { Sheet(12, 3, (_, _) => :sky) }
+
+fn rows_of(sheet: Sheet) -> List<Text> {
+  var frame = Frame.new((sheet.columns, sheet.rows))
+  sheet.paint(edit frame)
+  frame.text().lines().map(line => "{line}")
+}
+
+test "dots share a cell, and those off the sheet are left out" {
+  var sheet = blank()
+  for (x, y) in [(0, 0), (1, 3), (2, 1), (-1, 0), (0, -1), (24, 0), (0, 12)] {
+    sheet.plot(Dot { x, y }, :figure)
+  }
+
+  expect rows_of(sheet).join("") == "⢁⠂"
+}
+
+test "the first mark in a cell stays" {
+  var sheet = blank()
+  expect sheet.mark(1, 0, "*", :star) and not sheet.mark(1, 0, ".", :star)
+  expect not sheet.mark(12, 0, "*", :star)
+  expect rows_of(sheet).join("") == " *"
+}
+
+test "a label goes on the right, unless a line or the edge is there" {
+  var clear = blank(), lined = blank(), edge = blank()
+  clear.label(5, 1, "Vega", :star_name)
+  lined.plot(Dot { x: 16, y: 5 }, :figure)
+  lined.label(5, 1, "Vega", :star_name)
+  edge.label(10, 1, "Vega", :star_name)
+  expect rows_of(clear)[1] == "       Vega"
+  expect rows_of(lined)[1] == "Vega    ⠂"
+  expect rows_of(edge)[1] == "     Vega"
+}
+
+test "a label with no room is left out, and covers no mark" {
+  var sheet = blank()
+  for row in 0..3 { _ = sheet.mark(5, row, "*", :star) }
+  sheet.label(5, 1, "Betelgeuse", :star_name)
+  expect rows_of(sheet).join("").replace(" ", "") == "***"
+}
