@@ -1,7 +1,10 @@
 // Helpers for the tests of several modules.
 import random
+import ./app { App }
+import ./catalog { Catalog }
 import ./geometry { Vector, direction }
 import ./samples
+import ./setting { Setting }
 import ./theater { Dome, Theater }
 
 pub fn between(edit rng: random.Rng, low: F64, high: F64) -> F64 {
@@ -13,3 +16,16 @@ pub fn any_direction(edit rng: random.Rng) -> Vector {
 }
 
 pub fn sample_theater() -> Theater { Theater.read(Dome.read(samples.dome), samples.seats) }
+
+// The sample sky and theater, at 21:00 UTC on 7 January 2027.
+pub fn sample_app() -> App {
+  var catalog = Catalog.read(samples.stars)
+  catalog.read_lines(samples.lines)
+  app_with(catalog)
+}
+
+pub fn app_with(catalog: Catalog) -> App {
+  theater = sample_theater()
+  time = Moment.from_seconds(1_799_355_600)
+  App(catalog, theater, Setting { place: theater.dome.place, time, front: 180.0 })
+}
