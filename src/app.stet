@@ -1,15 +1,17 @@
 // What the presenter is looking at, and what she can do to it. This knows nothing of the screen.
+import zone { Zone }
 import ./camera { Camera, Way, Zoom }
 import ./catalog { Catalog }
-import ./geometry { Matrix, Vector }
-import ./setting { Setting }
-import ./sky
+import ./geometry { Angles, Matrix, Vector, angles_of }
+import ./setting { Setting, ShowTime }
+import ./sky { Place }
 import ./theater { Theater }
 
 // The state is copied for each key, so what's large is frozen. The camera is in room coordinates.
 pub type App {
   pub readonly catalog: Frozen<Catalog>,
   pub readonly theater: Frozen<Theater>,
+  pub readonly clocks: Frozen<Zone>,
   pub readonly setting: Setting,
   pub readonly camera: Camera,
   pub readonly zoom: Zoom = :whole_dome,
@@ -17,9 +19,20 @@ pub type App {
 
 const max_pan_step = 10.0
 
-pub fn App.new(take catalog: Catalog, take theater: Theater, setting: Setting) -> App {
+pub fn App.new(
+  take catalog: Catalog,
+  take theater: Theater,
+  take clocks: Zone,
+  setting: Setting,
+) -> App {
   camera = Camera.toward(theater.dome.pole(), theater.dome.pole())
-  App { catalog: Frozen.of(catalog), theater: Frozen.of(theater), setting, camera }
+  App {
+    catalog: Frozen.of(catalog),
+    theater: Frozen.of(theater),
+    clocks: Frozen.of(clocks),
+    setting,
+    camera,
+  }
 }
 
 // Turns a position in the catalog into a point of the dome.
@@ -44,4 +57,24 @@ pub fn App.turn_upright(edit self) { @camera = Camera.toward(@camera.forward, @v
 pub fn App.show_whole_dome(edit self) {
   @camera = Camera.toward(@theater.dome.pole(), @theater.dome.pole())
   @zoom = :whole_dome
+}
+
+// Returns the azimuth and the altitude of a point of the dome.
+pub fn App.in_sky(self, point: Vector) -> Angles {
+  angles_of(@theater.dome.from_horizon(@setting.front).transpose().apply(point))
+}
+
+fn App.change_setting(edit self, setting: Setting) { @setting = setting }
+
+pub fn App.set_place(edit self, place: Place) { @change_setting(Setting { ..@setting, place }) }
+pub fn App.set_time(edit self, time: ShowTime) { @change_setting(Setting { ..@setting, time }) }
+
+// Does nothing at either end of the calendar.
+pub fn App.move_time(edit self, by: Duration) {
+  @set_time(ShowTime.of(@setting.time + by) else return)
+}
+
+// Turns the sky about the top of the dome, to bring another compass direction to the front.
+pub fn App.turn_sky(edit self, degrees: F64) {
+  @change_setting(Setting { ..@setting, front: (@setting.front + degrees).floor_mod(360.0) })
 }

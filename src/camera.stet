@@ -5,8 +5,8 @@ import ./geometry { Vector, rotate, x_axis }
 // `field` is the angle across the chart's shorter side. `stars` and `names` are the faintest
 // magnitudes that are drawn and that are named.
 pub table Zoom | field: F64 | stars: F64      | names: F64 {
-  whole_dome   | 190.0      | 3.0             | 1.5
-  field_130    | 130.0      | 3.5             | 2.0
+  whole_dome   | 190.0      | 2.5             | 1.5
+  field_130    | 130.0      | 3.2             | 2.0
   field_90     | 90.0       | 4.0             | 2.5
   field_60     | 60.0       | 4.8             | 3.2
   field_40     | 40.0       | 5.6             | 4.0

@@ -1,7 +1,7 @@
 // Draws the star chart.
 import extra/tui { Frame }
 import ./app { App }
-import ./camera { Lens, cell_middle }
+import ./camera { Lens, Zoom, cell_middle }
 import ./geometry { Matrix, Vector, direction }
 import ./palette { Backdrop, Ink }
 import ./sheet { Sheet, cell_of }
@@ -9,13 +9,29 @@ import ./tracing { Projector, part_toward }
 
 const compass_points = ["N", "NE", "E", "SE", "S", "SW", "W", "NW"]
 
-data Chart { app: read App, projector: Projector, to_room: Matrix, pole: Vector, sheet: Sheet }
+// A chart that's shorter than this has room only for the stars and names of the next wider zoom.
+const roomy_rows = 30
+
+// `detail` is the zoom whose limits are used.
+data Chart {
+  app: read App,
+  detail: Zoom,
+  projector: Projector,
+  to_room: Matrix,
+  pole: Vector,
+  sheet: Sheet,
+}
 
 pub fn draw(edit frame: Frame, app: App) {
   if frame.columns == 0 or frame.rows == 0 { return }
   lens = Lens(app.camera, app.zoom, frame.columns, frame.rows)
   var chart = Chart {
     app,
+    detail: if frame.rows < roomy_rows and app.zoom != :closest {
+      app.zoom.wider()
+    } else {
+      app.zoom
+    },
     projector: Projector { lens, eye: app.eye(), radius: app.theater.dome.radius },
     to_room: app.to_room(),
     pole: app.theater.dome.pole(),
@@ -42,7 +58,11 @@ fn Chart.position(self, star: Size) -> Vector { @to_room.apply(@app.catalog.star
 
 fn Chart.cell(self, point: Vector) -> (Int, Int)? { cell_of(try @projector.dot(point)) }
 
-// What's below the horizon isn't on the dome, so it's drawn in gray.
+// What's below the horizon isn't on the dome. It's drawn in gray, except around the whole dome.
+fn Chart.shows_sunken(self) -> Bool { @app.zoom != :whole_dome }
+
+fn Chart.shows(self, point: Vector) -> Bool { point.dot(@pole) >= 0.0 or @shows_sunken() }
+
 fn Chart.ink_at(self, point: Vector, ink: Ink) -> Ink {
   if point.dot(@pole) >= 0.0 { ink } else { :sunken }
 }
@@ -74,7 +94,10 @@ fn Chart.draw_figures(edit self) {
   for figure in @app.catalog.constellations {
     for (first, last) in figure.lines {
       (from, to) = (@position(first), @position(last))
-      if part_toward(-@pole, from, to) is some((a, b)) { @draw_arc(a, b, :sunken) }
+      if @shows_sunken() and part_toward(-@pole, from, to) is some((a, b)) {
+        @draw_arc(a, b, :sunken)
+      }
+
       if part_toward(@pole, from, to) is some((a, b)) { @draw_arc(a, b, :figure) }
     }
   }
@@ -83,20 +106,21 @@ fn Chart.draw_figures(edit self) {
 // A star's mark grows as the zoom leaves it further above the limit.
 fn star_mark(magnitude: F64, faintest: F64) -> (Str, Ink) {
   margin = min(faintest, 12.0) - magnitude
-  if margin >= 3.0 { return ("●", :bright_star) }
-  if margin >= 1.5 { ("•", :bright_star) } else { ("·", :star) }
+  if margin >= 2.5 { return ("●", :bright_star) }
+  if margin >= 0.9 { ("•", :bright_star) } else { ("·", :star) }
 }
 
 // Returns the stars that should be named, with their cells, brightest first.
 fn Chart.draw_stars(edit self) -> List<(Size, Int, Int)> {
   var named = List<(Size, Int, Int)>()
   for index, star in @app.catalog.stars {
-    if star.magnitude > @app.zoom.stars { break }
+    if star.magnitude > @detail.stars { break }
     point = @position(index)
     (column, row) = @cell(point) else continue
-    (symbol, ink) = star_mark(star.magnitude, @app.zoom.stars)
+    if not @shows(point) { continue }
+    (symbol, ink) = star_mark(star.magnitude, @detail.stars)
     is_drawn = @sheet.mark(column, row, symbol, @ink_at(point, ink))
-    if is_drawn and star.magnitude <= @app.zoom.names and not star.name.is_empty() {
+    if is_drawn and star.magnitude <= @detail.names and not star.name.is_empty() {
       named.push((index, column, row))
     }
   }
@@ -104,16 +128,21 @@ fn Chart.draw_stars(edit self) -> List<(Size, Int, Int)> {
   named
 }
 
+// A star in the thick of a figure may have its name over a little of a line, or it would have none.
 fn Chart.name_star(edit self, star: Size, column: Int, row: Int) {
-  @sheet.label(column, row, @app.catalog.stars[star].name, @ink_at(@position(star), :star_name))
+  ink = @ink_at(@position(star), :star_name)
+  _ = @sheet.label(column, row, @app.catalog.stars[star].name, ink, max_covered: 3)
 }
 
-// With the whole dome in view, these would crowd out the stars.
+// In a wide field, these would crowd out the stars.
 fn Chart.name_figures(edit self) {
-  if @app.zoom == :whole_dome { return }
+  if @detail.field > 90.0 { return }
   for figure in @app.catalog.constellations {
     center = @to_room.apply(figure.center)
     (column, row) = @cell(center) else continue
-    @sheet.label(column, row, figure.name.upper_ascii(), @ink_at(center, :figure_name))
+    (name, ink) = (figure.name.upper_ascii(), @ink_at(center, :figure_name))
+    for shift in [0, -1, 1, -2, 2] {
+      if @sheet.label(column, row + shift, name, ink, max_covered: 0) { break }
+    }
   }
 }

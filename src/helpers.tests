@@ -1,5 +1,6 @@
 // Helpers for the tests of several modules.
 import random
+import zone
 import ./app { App }
 import ./catalog { Catalog }
 import ./geometry { Vector, direction }
@@ -27,5 +28,9 @@ pub fn sample_app() -> App {
 pub fn app_with(catalog: Catalog) -> App {
   theater = sample_theater()
   time = Moment.from_seconds(1_799_355_600)
-  App(catalog, theater, Setting { place: theater.dome.place, time, front: 180.0 })
+  App(catalog, theater, zone.Zone.new_utc(), Setting {
+    place: theater.dome.place,
+    time,
+    front: 180.0,
+  })
 }

@@ -6,22 +6,26 @@ import io
 import screen_io { ScreenIo }
 import system
 import terminal
+import zone
 import extra/term_ui as ui
+import extra/tui
 import ./app { App }
 import ./catalog { Catalog }
 import ./input { Mistake }
 import ./samples
 import ./setting { Setting }
 import ./theater { Dome, Theater }
-import ./view
+import ./view { Screen }
 
 // A star chart on a tilted planetarium dome, which shows the seats that can see each object. It has
 // a sample sky and a sample theater, for when no files are given.
 data Options {
-  stars: cli.File?,  // the star list, as CSV: id, name, ra (hours), dec, mag
-  lines: cli.File?,  // the constellation lines, as CSV: constellation, stars
-  dome: cli.File?,   // the dome, its tilt, the neck angles and the obstructions, as JSON
-  seats: cli.File?,  // the seats, as CSV: seat, x, y, z, facing, recline
+  stars: cli.File?,      // the star list, as CSV: id, name, ra (hours), dec, mag
+  lines: cli.File?,      // the constellation lines, as CSV: constellation, stars
+  dome: cli.File?,       // the dome, its tilt, the neck angles and the obstructions, as JSON
+  seats: cli.File?,      // the seats, as CSV: seat, x, y, z, facing, recline
+  place: Text?,          // such as 40.7N,74W, if it isn't the dome's own
+  time: Text = "21:00",  // a date, a time of day or both, such as "2027-01-07 21:30"
 } where (dome is none) == (seats is none), "--dome and --seats have to be given together"
 
 Options is cli.Cli
@@ -49,15 +53,23 @@ fn load(options: Options) -> App {
 
   dome = read_with(options.dome, samples.dome, text => Dome.read(text))
   theater = read_with(options.seats, samples.seats, text => Theater.read(dome, text))
-  App(catalog, theater, Setting { place: dome.place, time: Clock.now(), front: dome.front })
+  clocks = zone.local(system.time_zone()) catch e { fail Mistake { message: "{e}" } }
+  place = if options.place is some(text) { setting.read_place(text) } else { dome.place }
+  time = setting.read_time(options.time, clocks, Clock.now())
+  App(catalog, theater, clocks, Setting { place, time, front: dome.front })
 }
 
 // Takes over the terminal, runs the view until it ends, and then puts the terminal back.
-fn run_on_screen(edit app: App) -> ui.Ending {
-  options = ui.Options { uses_mouse: false, uses_alt: false }
+fn run_on_screen(edit state: Screen) -> ui.Ending {
+  options = ui.Options {
+    theme: ui.Theme { focus: tui.Style { bold: true } },
+    uses_mouse: false,
+    uses_alt: false,
+  }
+
   (ending, received) = terminal.full_screen(time_to_stop, screen => with ScreenIo = screen.io() {
-    ui.run(edit app, options, (edit draft, edit provider) => with ui.View = edit provider {
-      view.show(edit draft)
+    ui.run(edit state, options, (edit draft, edit provider) => with ui.View = edit provider {
+      draft.show()
     })
   })
 
@@ -68,14 +80,15 @@ fn run_on_screen(edit app: App) -> ui.Ending {
 
 fn main() -> u8 {
   options = cli.read<Options>("sightline") catch e { return cli.report(e) }
-  var app = load(options) catch e {
+  app = load(options) catch e {
     return match e {
       Mistake(mistake) => io.report(2, "sightline: {system.unquoted_line(mistake.message)}")
       io.Error(problem) => io.report(2, "sightline: {problem}")
     }
   }
 
-  ending = run_on_screen(edit app) catch e {
+  var state = Screen(app)
+  ending = run_on_screen(edit state) catch e {
     return io.report(1, "sightline: can't use the terminal: {e}")
   }
 

@@ -58,3 +58,15 @@ test "a missing file is reported" {
 test "her dome is never mixed with the sample's seats" {
   expect refusal(["--dome", "d.json"]).contains("--dome and --seats have to be given together")
 }
+
+test "the place and the time can be given" {
+  run_as_written()
+  Env.arguments = ["--place", "33.87S,151.21E", "--time", "2027-06-01 12:00"]
+  Stdin.after(1s, "q")
+  expect main() == 0 and Stdout.out.contains("33.87°S 151.21°E")
+  expect Stdout.out.contains("2027-06-01 12:00") and Stdout.out.contains("Canopus")
+}
+
+test "a place that isn't one is refused" {
+  expect refusal(["--place", "95,0"]) == "sightline: a latitude is from -90 to 90"
+}

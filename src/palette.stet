@@ -13,6 +13,7 @@ pub table Ink | color: Color   | is_bold: Bool {
   sunken      | :numbered(241) | false
   rim         | :numbered(137) | false
   compass     | :numbered(215) | true
+  warning     | :numbered(203) | true
 }
 
 pub table Backdrop | color: Color {

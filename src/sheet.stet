@@ -53,27 +53,31 @@ pub fn Sheet.mark(edit self, column: Int, row: Int, symbol: Str, ink: Ink) -> Bo
   true
 }
 
-// Writes a name near a cell, wherever it covers least of the lines. It's left out if every place
-// would touch a mark or another label. `gap` is the columns to leave beside the cell.
-pub fn Sheet.label(edit self, column: Int, row: Int, name: Str, ink: Ink, gap: Size = 1) {
+// Writes a name next to a cell, wherever it covers least of the lines. Returns false if every place
+// would touch a mark or another label, or cover more than `max_covered` cells of line.
+pub fn Sheet.label(
+  edit self,
+  column: Int,
+  row: Int,
+  name: Str,
+  ink: Ink,
+  max_covered: Size,
+) -> Bool {
   width = tui.display_width(name)
-  places = [
-    (column + 1 + gap, row),
-    (column - gap - width, row),
-    (column + 1, row - 1),
-    (column + 1, row + 1),
-    (column - width, row - 1),
-    (column - width, row + 1),
-    (column - width / 2, row - 1),
-    (column - width / 2, row + 1),
-  ]
+  var places: List<(Int, Int)> = [(column + 2, row), (column - 1 - width, row)]
+  for left in reverse column - width..=column + 1 {
+    places.extend([(left, row - 1), (left, row + 1)])
+  }
+
   free = places.filter_map(((x, y)) => {
     if @is_taken(x - 1, y) or @is_taken(x + width, y) { return none }
     (try @dots_under(x, y, width), x, y)
   })
 
-  (_, left, line) = free.min_by(place => place.0) else return
+  (covered, left, line) = free.min_by(place => place.0) else return false
+  if covered > max_covered { return false }
   @write(left, line, name, ink)
+  true
 }
 
 fn Sheet.is_taken(self, column: Int, row: Int) -> Bool {

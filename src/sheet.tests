@@ -24,10 +24,10 @@ test "the first mark in a cell stays" {
 
 test "a label goes on the right, unless a line or the edge is there" {
   var clear = blank(), lined = blank(), edge = blank()
-  clear.label(5, 1, "Vega", :star_name)
+  expect clear.label(5, 1, "Vega", :star_name, 0)
   lined.plot(Dot { x: 16, y: 5 }, :figure)
-  lined.label(5, 1, "Vega", :star_name)
-  edge.label(10, 1, "Vega", :star_name)
+  expect lined.label(5, 1, "Vega", :star_name, 0)
+  expect edge.label(10, 1, "Vega", :star_name, 0)
   expect rows_of(clear)[1] == "       Vega"
   expect rows_of(lined)[1] == "Vega    ⠂"
   expect rows_of(edge)[1] == "     Vega"
@@ -36,6 +36,18 @@ test "a label goes on the right, unless a line or the edge is there" {
 test "a label with no room is left out, and covers no mark" {
   var sheet = blank()
   for row in 0..3 { _ = sheet.mark(5, row, "*", :star) }
-  sheet.label(5, 1, "Betelgeuse", :star_name)
+  expect not sheet.label(5, 1, "Betelgeuse", :star_name, 0)
   expect rows_of(sheet).join("").replace(" ", "") == "***"
+}
+
+test "a label covers no more of a line than it's allowed to" {
+  var sheet = blank()
+  for y in 0..12 {
+    for x in [6, 16] { sheet.plot(Dot { x, y }, :figure) }
+  }
+
+  expect not sheet.label(5, 1, "Sirius", :star_name, 0)
+  expect not rows_of(sheet).join("").contains("Sirius")
+  expect sheet.label(5, 1, "Sirius", :star_name, 1)
+  expect rows_of(sheet).join("").contains("Sirius")
 }

@@ -1,29 +1,72 @@
 // What the screen shows, and what each key does.
+part dialogs
+
 import extra/term_ui as ui
 import ./app { App }
 import ./chart
+import ./input { Mistake }
 import ./palette
+import ./setting
 
-// This runs again after every key, so the state is changed only inside a handler.
-pub fn show(edit app: App) {
-  ui.column(height: :fill, style: palette.style(:text), () => {
-    ui.canvas((edit frame) => chart.draw(edit frame, app))
-    ui.key_help()
-  })
-
-  chart_keys(edit app)
-  if is_typed('q', help: "quit") { ui.quit() }
+// `typed` and `mistake` belong to the dialog that's open.
+pub type Screen {
+  pub readonly app: App,
+  dialog: Dialog? = none,
+  typed: Text = "",
+  mistake: Text = "",
 }
 
-fn is_typed(key: Char, help: Str = "") -> Bool { ui.is_pressed(:char(key), help: help) }
+pub fn Screen.new(take app: App) -> Screen { Screen { app } }
 
-fn chart_keys(edit app: App) {
-  if ui.is_pressed(:left) { app.pan(:left) }
-  if ui.is_pressed(:right) { app.pan(:right) }
-  if ui.is_pressed(:up) { app.pan(:up) }
-  if ui.is_pressed(:down) { app.pan(:down) }
-  if is_typed('+') or is_typed('=') { app.zoom_in() }
-  if is_typed('-') { app.zoom_out() }
-  if is_typed('u') { app.turn_upright() }
-  if is_typed('0') { app.show_whole_dome() }
+const hints = "? help  q quit  ←↑↓→ pan  +- zoom"
+
+// This runs again after every key, so the state is changed only inside a handler.
+pub fn Screen.show(edit self) {
+  ui.column(height: :fill, style: palette.style(:text), () => {
+    @status_line()
+    ui.canvas((edit frame) => chart.draw(edit frame, @app))
+    ui.label(hints, style: palette.style(:muted))
+  })
+
+  if @dialog is some(dialog) { return @show_dialog(dialog) }
+  @chart_keys()
+  @setting_keys()
+  if is_typed('?') { @open(:help) }
+  if is_typed('q') { ui.quit() }
+}
+
+fn Screen.status_line(self) {
+  ui.row(gap: 2, () => {
+    ui.label(
+      setting.time_text(@app.setting.time, @app.clocks.value),
+      style: palette.style(:heading),
+    )
+    ui.label(setting.place_text(@app.setting.place))
+    ui.label("front {setting.azimuth_text(@app.setting.front)}")
+    ui.label("field {@app.zoom.field}°")
+  })
+}
+
+fn is_typed(key: Char) -> Bool { ui.is_pressed(:char(key)) }
+
+fn Screen.chart_keys(edit self) {
+  if ui.is_pressed(:left) { @app.pan(:left) }
+  if ui.is_pressed(:right) { @app.pan(:right) }
+  if ui.is_pressed(:up) { @app.pan(:up) }
+  if ui.is_pressed(:down) { @app.pan(:down) }
+  if is_typed('+') or is_typed('=') { @app.zoom_in() }
+  if is_typed('-') { @app.zoom_out() }
+  if is_typed('u') { @app.turn_upright() }
+  if is_typed('0') { @app.show_whole_dome() }
+}
+
+fn Screen.setting_keys(edit self) {
+  if is_typed(',') { @app.move_time(-10m) }
+  if is_typed('.') { @app.move_time(10m) }
+  if is_typed('<') { @app.move_time(-1h) }
+  if is_typed('>') { @app.move_time(1h) }
+  if is_typed('[') { @app.turn_sky(-15.0) }
+  if is_typed(']') { @app.turn_sky(15.0) }
+  if is_typed('t') { @open(:time) }
+  if is_typed('p') { @open(:place) }
 }

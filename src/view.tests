@@ -2,18 +2,19 @@
 import ./helpers { sample_app }
 
 const up = "\x1b[A"
+const escape = "\x1b"
 const down = "\x1b[B"
 
 // Returns the text on the screen after these keys are typed.
-fn type_keys(edit app: App, keys: Str, size: (Int, Int) = (120, 40)) -> Text {
+fn type_keys(edit screen: Screen, keys: Str, size: (Int, Int) = (120, 40)) -> Text {
   var session = ui.Session.new(size)
   session.send_keys(keys, uses_alt: false)
-  session.render((edit provider) => with ui.View = edit provider { show(edit app) }).text()
+  session.render((edit provider) => with ui.View = edit provider { screen.show() }).text()
 }
 
 fn screen_after(keys: Str, size: (Int, Int) = (120, 40)) -> Text {
-  var app = sample_app()
-  type_keys(edit app, keys, size)
+  var screen = Screen(sample_app())
+  type_keys(edit screen, keys, size)
 }
 
 test "it opens on the whole dome, with the brightest stars named" {
@@ -31,3 +32,29 @@ test "the arrows pan, and 0 goes back" {
   expect screen_after(down) != screen_after("")
   expect screen_after("++{down}{down}{up}0") == screen_after("")
 }
+
+fn status_after(keys: Str) -> Text { screen_after(keys).lines()[0] }
+
+test "keys step the time and turn the sky" {
+  expect status_after("").starts_with("2027-01-07 21:00 UTC  51.48°N 0.00°E  front S 180°")
+  expect status_after(">>>..,").starts_with("2027-01-08 00:10")
+  expect status_after("]]]]]]]]]]]]]").contains("front NNE 15°")
+  expect screen_after("<>[]") == screen_after("")
+}
+
+test "a typed place and time change the sky" {
+  screen = screen_after("p33.87S 151.21E\rt2027-06-01 12:00\r")
+  expect screen.starts_with("2027-06-01 12:00 UTC  33.87°S 151.21°E")
+  expect screen.contains("Antares") and not screen.contains("Capella")
+}
+
+test "a mistake is explained, and Esc leaves everything as it was" {
+  expect screen_after("p95 0\r").contains("a latitude is from -90 to 90")
+  expect screen_after("pq+0\r{escape}") == screen_after("")
+}
+
+test "time stops at the end of the calendar" {
+  expect status_after("t9998-12-31 23:30\r>").starts_with("9998-12-31 23:30")
+}
+
+test "? lists the keys" { expect screen_after("?").contains("turn the sky") }

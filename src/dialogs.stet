@@ -1,0 +1,66 @@
+// The dialogs that open over the chart.
+part of view
+
+table Dialog | title: Str {
+  help       | "Keys"
+  place      | "Place"
+  time       | "Time"
+}
+
+const key_guide = [
+  ("← ↑ ↓ →", "pan"),
+  ("+ -", "zoom in, out"),
+  ("u 0", "turn the view upright, show the whole dome"),
+  (", . < >", "ten minutes back or on, an hour back or on"),
+  ("t p", "type a time, a place"),
+  ("[ ]", "turn the sky round the dome"),
+  ("q", "quit"),
+]
+
+fn Screen.open(edit self, dialog: Dialog) { (@dialog, @typed, @mistake) = (dialog, "", "") }
+
+// `ui.dialog` has the terminal's own background, which may be a glaring white.
+fn floating(title: Str, contents: fn()) {
+  ui.overlay(:center, width: :fixed(66), () => ui.column(style: palette.style(:text), () => {
+    ui.panel("{title} (Esc closes)", border_style: palette.style(:compass), contents)
+  }))
+}
+
+fn Screen.show_dialog(edit self, dialog: Dialog) {
+  floating(dialog.title, () => {
+    match dialog {
+      :help => @help()
+      :place => @ask("40.7N 74W", (edit app, text) => app.set_place(setting.read_place(text)))
+      :time => @ask("2027-01-07 21:30, or either part", (edit app, text) => {
+        app.set_time(setting.read_time(text, app.clocks.value, app.setting.time))
+      })
+    }
+
+    if ui.is_pressed(:escape) { @dialog = none }
+  })
+}
+
+fn Screen.help(edit self) {
+  for (keys, action) in key_guide {
+    ui.row(() => {
+      ui.label(keys, style: palette.style(:heading), width: :fixed(11))
+      ui.label(action)
+    })
+  }
+
+  if is_typed('?') or is_typed('q') or ui.is_pressed(:enter) { @dialog = none }
+}
+
+// Asks for a line of text, and stays open until `accept` takes it.
+fn Screen.ask(edit self, example: Str, accept: fn(edit App, Str) fails Mistake) {
+  if ui.text_input("answer", edit @typed, placeholder: example) {
+    {
+      accept(edit @app, @typed)
+      @dialog = none
+    } catch e {
+      @mistake = e.message
+    }
+  }
+
+  if not @mistake.is_empty() { ui.text(@mistake, style: palette.style(:warning)) }
+}
