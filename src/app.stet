@@ -3,7 +3,9 @@ import zone { Zone }
 import ./camera { Camera, Way, Zoom }
 import ./catalog { Catalog }
 import ./geometry { Angles, Matrix, Vector, angles_of }
+import ./search { Object }
 import ./setting { Setting, ShowTime }
+import ./sightline
 import ./sky { Place }
 import ./theater { Theater }
 
@@ -15,6 +17,9 @@ pub type App {
   pub readonly setting: Setting,
   pub readonly camera: Camera,
   pub readonly zoom: Zoom = :whole_dome,
+  pub readonly object: Object? = none,
+  // The object stays in the middle as the sky moves, until she pans away.
+  is_following: Bool = false,
 }
 
 const max_pan_step = 10.0
@@ -47,6 +52,7 @@ fn App.vertical(self) -> Vector { @theater.dome.pole() }
 
 pub fn App.pan(edit self, way: Way) {
   @camera = @camera.panned(way, min(@zoom.field / 12.0, max_pan_step), @vertical())
+  @is_following = false
 }
 
 pub fn App.zoom_in(edit self) { @zoom = @zoom.closer() }
@@ -57,14 +63,33 @@ pub fn App.turn_upright(edit self) { @camera = Camera.toward(@camera.forward, @v
 pub fn App.show_whole_dome(edit self) {
   @camera = Camera.toward(@theater.dome.pole(), @theater.dome.pole())
   @zoom = :whole_dome
+  @is_following = false
 }
+
+// Makes this the object whose sightlines are shown, and centers it.
+pub fn App.choose(edit self, object: Object) {
+  @object = object
+  if @zoom.field > Zoom.field_90.field { @zoom = :field_90 }
+  @center_object()
+}
+
+pub fn App.center_object(edit self) {
+  point = @object_center() else return
+  @camera = Camera.toward(sightline.line_of_sight(@theater.dome, @eye(), point), @vertical())
+  @is_following = true
+}
+
+pub fn App.object_center(self) -> Vector? { @to_room().apply((try @object).center(@catalog.value)) }
 
 // Returns the azimuth and the altitude of a point of the dome.
 pub fn App.in_sky(self, point: Vector) -> Angles {
   angles_of(@theater.dome.from_horizon(@setting.front).transpose().apply(point))
 }
 
-fn App.change_setting(edit self, setting: Setting) { @setting = setting }
+fn App.change_setting(edit self, setting: Setting) {
+  @setting = setting
+  if @is_following { @center_object() }
+}
 
 pub fn App.set_place(edit self, place: Place) { @change_setting(Setting { ..@setting, place }) }
 pub fn App.set_time(edit self, time: ShowTime) { @change_setting(Setting { ..@setting, time }) }

@@ -43,8 +43,10 @@ pub fn draw(edit frame: Frame, app: App) {
   // Where two things want one cell, the earlier gets it.
   chart.draw_rim()
   chart.draw_figures()
+  chosen = chart.mark_object()
   named = chart.draw_stars()
   chart.draw_compass()
+  if chosen is some((column, row)) { chart.name_object(column, row) }
   for (star, column, row) in named { chart.name_star(star, column, row) }
   chart.name_figures()
   chart.sheet.paint(edit frame)
@@ -91,16 +93,28 @@ fn Chart.draw_compass(edit self) {
 }
 
 fn Chart.draw_figures(edit self) {
-  for figure in @app.catalog.constellations {
+  for index, figure in @app.catalog.constellations {
+    ink: Ink = if @app.object == :constellation(index) { :chosen } else { :figure }
     for (first, last) in figure.lines {
       (from, to) = (@position(first), @position(last))
       if @shows_sunken() and part_toward(-@pole, from, to) is some((a, b)) {
         @draw_arc(a, b, :sunken)
       }
 
-      if part_toward(@pole, from, to) is some((a, b)) { @draw_arc(a, b, :figure) }
+      if part_toward(@pole, from, to) is some((a, b)) { @draw_arc(a, b, ink) }
     }
   }
+}
+
+// The chosen object is marked however faint it is. Returns its cell.
+fn Chart.mark_object(edit self) -> (Int, Int)? {
+  (column, row) = try @cell(try @app.object_center())
+  if @sheet.mark(column, row, "◎", :chosen) { (column, row) } else { none }
+}
+
+fn Chart.name_object(edit self, column: Int, row: Int) {
+  title = (@app.object else return).title(@app.catalog.value)
+  _ = @sheet.label(column, row, title, :chosen, max_covered: 3)
 }
 
 // A star's mark grows as the zoom leaves it further above the limit.
@@ -137,7 +151,8 @@ fn Chart.name_star(edit self, star: Size, column: Int, row: Int) {
 // In a wide field, these would crowd out the stars.
 fn Chart.name_figures(edit self) {
   if @detail.field > 90.0 { return }
-  for figure in @app.catalog.constellations {
+  for index, figure in @app.catalog.constellations {
+    if @app.object == :constellation(index) { continue }
     center = @to_room.apply(figure.center)
     (column, row) = @cell(center) else continue
     (name, ink) = (figure.name.upper_ascii(), @ink_at(center, :figure_name))

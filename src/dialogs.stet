@@ -5,11 +5,15 @@ table Dialog | title: Str {
   help       | "Keys"
   place      | "Place"
   time       | "Time"
+  search     | "Search"
 }
+
+const list_rows = 12
 
 const key_guide = [
   ("← ↑ ↓ →", "pan"),
   ("+ -", "zoom in, out"),
+  ("/ c", "search for an object, center it again"),
   ("u 0", "turn the view upright, show the whole dome"),
   (", . < >", "ten minutes back or on, an hour back or on"),
   ("t p", "type a time, a place"),
@@ -17,7 +21,9 @@ const key_guide = [
   ("q", "quit"),
 ]
 
-fn Screen.open(edit self, dialog: Dialog) { (@dialog, @typed, @mistake) = (dialog, "", "") }
+fn Screen.open(edit self, dialog: Dialog) {
+  (@dialog, @typed, @mistake, @selected) = (dialog, "", "", 0)
+}
 
 // `ui.dialog` has the terminal's own background, which may be a glaring white.
 fn floating(title: Str, contents: fn()) {
@@ -30,6 +36,7 @@ fn Screen.show_dialog(edit self, dialog: Dialog) {
   floating(dialog.title, () => {
     match dialog {
       :help => @help()
+      :search => @search()
       :place => @ask("40.7N 74W", (edit app, text) => app.set_place(setting.read_place(text)))
       :time => @ask("2027-01-07 21:30, or either part", (edit app, text) => {
         app.set_time(setting.read_time(text, app.clocks.value, app.setting.time))
@@ -63,4 +70,44 @@ fn Screen.ask(edit self, example: Str, accept: fn(edit App, Str) fails Mistake) 
   }
 
   if not @mistake.is_empty() { ui.text(@mistake, style: palette.style(:warning)) }
+}
+
+fn Screen.open_search(edit self) {
+  @open(:search)
+  @update_matches()
+}
+
+fn Screen.update_matches(edit self) {
+  (@matches, @selected) = (Frozen.of(search.find(@app.catalog.value, @typed)), 0)
+}
+
+fn Screen.search(edit self) {
+  is_entered = ui.text_input("name", edit @typed, placeholder: "a star, an id or a constellation")
+  if ui.has_changed("name", @typed) { @update_matches() }
+  if @matches.value.is_empty() {
+    return ui.label("Nothing matches.", style: palette.style(:warning))
+  }
+
+  to_room = @app.to_room()
+  @selected = ui.list(
+    "matches",
+    @matches.value.size,
+    @selected,
+    takes_focus: false,
+    height: :fixed(list_rows),
+    i => {
+      object = @matches.value[i]
+      angles = @app.in_sky(to_room.apply(object.center(@app.catalog.value)))
+      ui.row(gap: 1, () => {
+        ui.label(object.title(@app.catalog.value), width: :fixed(20))
+        ui.label(object.description(@app.catalog.value), width: :fixed(20))
+        ui.label(setting.position_text(angles))
+      })
+    },
+  )
+
+  if is_entered {
+    @app.choose(@matches.value[@selected])
+    @dialog = none
+  }
 }

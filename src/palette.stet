@@ -14,6 +14,7 @@ pub table Ink | color: Color   | is_bold: Bool {
   rim         | :numbered(137) | false
   compass     | :numbered(215) | true
   warning     | :numbered(203) | true
+  chosen      | :numbered(226) | true
 }
 
 pub table Backdrop | color: Color {

@@ -1,6 +1,7 @@
 // Which sky is on the dome, and how the presenter writes a place and a time.
 import time
 import zone { LocalTime, Zone }
+import ./geometry { Angles }
 import ./input { Mistake }
 import ./sky { Latitude, Longitude, Place }
 import ./theater { Bearing }
@@ -75,4 +76,10 @@ const compass_points = [
 pub fn azimuth_text(azimuth: F64) -> Text {
   degrees = (azimuth.round().to_int() else panic("an azimuth is finite")).floor_mod(360)
   "{compass_points[(degrees * 16 + 180) / 360 % 16]} {degrees}°"
+}
+
+// Writes where something is in the sky, as in "SE 135°, 40° up".
+pub fn position_text(angles: Angles) -> Text {
+  side = if angles.elevation < 0.0 { "below" } else { "up" }
+  "{azimuth_text(angles.bearing)}, {angles.elevation.abs().to_fixed(0)}° {side}"
 }

@@ -6,19 +6,22 @@ import ./app { App }
 import ./chart
 import ./input { Mistake }
 import ./palette
+import ./search { Object }
 import ./setting
 
-// `typed` and `mistake` belong to the dialog that's open.
+// The fields after `dialog` belong to the dialog that's open.
 pub type Screen {
   pub readonly app: App,
   dialog: Dialog? = none,
   typed: Text = "",
   mistake: Text = "",
+  selected: Size = 0,
+  matches: Frozen<List<Object>> = Frozen.of([]),
 }
 
 pub fn Screen.new(take app: App) -> Screen { Screen { app } }
 
-const hints = "? help  q quit  ←↑↓→ pan  +- zoom"
+const hints = "? help  q quit  ←↑↓→ pan  +- zoom  / search"
 
 // This runs again after every key, so the state is changed only inside a handler.
 pub fn Screen.show(edit self) {
@@ -57,6 +60,8 @@ fn Screen.chart_keys(edit self) {
   if is_typed('+') or is_typed('=') { @app.zoom_in() }
   if is_typed('-') { @app.zoom_out() }
   if is_typed('u') { @app.turn_upright() }
+  if is_typed('/') { @open_search() }
+  if is_typed('c') { @app.center_object() }
   if is_typed('0') { @app.show_whole_dome() }
 }
 

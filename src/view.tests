@@ -58,3 +58,15 @@ test "time stops at the end of the calendar" {
 }
 
 test "? lists the keys" { expect screen_after("?").contains("turn the sky") }
+
+test "a search lists what matches, and Enter chooses the selected one" {
+  expect screen_after("/siri").contains("alf-CMa, mag -1.5    SE 141°, 14° up")
+  var screen = Screen(sample_app())
+  _ = type_keys(edit screen, "/mira{down}\r")
+  expect screen.app.object?.title(screen.app.catalog.value) == "Mirach" and screen.dialog is none
+}
+
+test "a search that finds nothing says so, and changes nothing" {
+  expect screen_after("/xyzzy\r").contains("Nothing matches.")
+  expect screen_after("/xyzzy\r{escape}") == screen_after("")
+}

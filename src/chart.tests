@@ -1,0 +1,65 @@
+import ./catalog { Catalog }
+import ./helpers { app_with, sample_app }
+import ./search
+import ./sky
+
+fn drawn(app: App, size: (Int, Int) = (81, 41)) -> Text {
+  var frame = Frame.new(size)
+  draw(edit frame, app)
+  frame.text()
+}
+
+fn middle_of(chart: Str) -> Char? { (try chart.lines().get(20)).char_list().get(40) }
+
+test "whatever is chosen is in the middle, even below the horizon" (
+  pick: u16,
+  hours: u8,
+  place: sky.Place,
+) {
+  var app = sample_app()
+  app.set_place(place)
+  everything = search.find(app.catalog.value, "")
+  app.choose(everything[pick % everything.size])
+  expect middle_of(drawn(app)) == '◎'
+  app.move_time(1h * Int(hours))
+  expect middle_of(drawn(app)) == '◎'
+}
+
+test "panning lets go of the object, and it can be centered again" {
+  var app = sample_app()
+  app.choose(search.find(app.catalog.value, "Rigel")[0])
+  app.pan(:left)
+  app.move_time(10m)
+  expect drawn(app).contains("◎") and middle_of(drawn(app)) != '◎'
+  app.center_object()
+  expect middle_of(drawn(app)) == '◎'
+}
+
+test "a faint star is drawn and then named as the zoom closes in, and stays" {
+  size = each((81, 41), (61, 21))
+  stars = "id,name,ra,dec,mag\na,Guide,5,20,1\nb,Speck,5,20.7,{each("7", "19")}\n"
+  var app = app_with(Catalog.read(stars)), stages = List<(Bool, Bool)>()
+  app.choose(:star(0))
+  for _ in Zoom.all {
+    chart = drawn(app, size)
+    stages.push(
+      (chart.contains("·") or chart.contains("•") or chart.contains("●"), chart.contains("Speck"))
+    )
+    app.zoom_in()
+  }
+
+  expect stages.first() == (false, false) and stages.last() == (true, true) and stages.is_sorted()
+}
+
+test "Orion isn't mirrored: Betelgeuse is above and to the left of Rigel" {
+  var app = sample_app()
+  app.choose(search.find(app.catalog.value, "Orion")[0])
+  lens = Lens(app.camera, app.zoom, 81, 41)
+  spots = ["Betelgeuse", "Rigel"].filter_map(name => {
+    lens.project(
+      app.to_room().apply(search.find(app.catalog.value, name)[0].center(app.catalog.value))
+    )
+  })
+
+  expect spots[0].x < spots[1].x and spots[0].y < spots[1].y
+}

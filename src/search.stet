@@ -1,0 +1,66 @@
+// The objects that can be searched for, and finding them by name.
+import unicode
+import ./catalog { Catalog }
+import ./geometry { Vector }
+
+// A position in one of the catalog's two lists.
+pub type Object = star(Size) | constellation(Size)
+
+pub fn Object.title(self, catalog: Catalog) -> Text {
+  match self {
+    :star(i) => if catalog.stars[i].name.is_empty() {
+      catalog.stars[i].id
+    } else {
+      catalog.stars[i].name
+    }
+    :constellation(i) => catalog.constellations[i].name
+  }
+}
+
+pub fn Object.description(self, catalog: Catalog) -> Text {
+  match self {
+    :star(i) => "{catalog.stars[i].id}, mag {catalog.stars[i].magnitude.to_fixed(1)}"
+    :constellation(_) => "constellation"
+  }
+}
+
+pub fn Object.center(self, catalog: Catalog) -> Vector {
+  match self {
+    :star(i) => catalog.stars[i].position
+    :constellation(i) => catalog.constellations[i].center
+  }
+}
+
+// The positions of its stars, from its middle outward.
+pub fn Object.positions(self, catalog: Catalog) -> List<Vector> {
+  match self {
+    :star(i) => [catalog.stars[i].position]
+    :constellation(i) => catalog.constellations[i].stars.map(star => catalog.stars[star].position)
+  }
+}
+
+// How well a name matches, where 0 is best, or none if it doesn't.
+fn rank(name: Str, wanted: Str) -> Int? {
+  key = unicode.name_key(name)
+  if key == wanted { return 0 }
+  if key.starts_with(wanted) { return 1 }
+  if key.contains(wanted) { 2 } else { none }
+}
+
+// Returns the objects whose name or id has the typed text in it, with exact matches first. Among
+// equals, constellations come first and then the brighter stars.
+pub fn find(catalog: Catalog, typed: Str) -> List<Object> {
+  wanted = unicode.name_key(typed)
+  var found = List<(Int, Object)>()
+  for i, figure in catalog.constellations {
+    if rank(figure.name, wanted) is some(place) { found.push((place, :constellation(i))) }
+  }
+
+  for i, star in catalog.stars {
+    ranks = [star.name, star.id].filter_map(name => rank(name, wanted))
+    if ranks.min() is some(place) { found.push((place, :star(i))) }
+  }
+
+  found.sort_by_int(entry => entry.0)
+  found.map(entry => entry.1)
+}
