@@ -15,6 +15,10 @@ pub table Ink | color: Color   | is_bold: Bool {
   compass     | :numbered(215) | true
   warning     | :numbered(203) | true
   chosen      | :numbered(226) | true
+  comfortable | :numbered(83)  | false
+  strained    | :numbered(222) | false
+  overhead    | :numbered(117) | false
+  behind      | :numbered(177) | false
 }
 
 pub table Backdrop | color: Color {
