@@ -1,11 +1,13 @@
 // What the presenter is looking at, and what she can do to it. This knows nothing of the screen.
 import zone { Zone }
+import ./audience
 import ./camera { Camera, Way, Zoom }
 import ./catalog { Catalog }
 import ./geometry { Angles, Matrix, Vector, angles_of }
 import ./search { Object }
+import ./seat_map
 import ./setting { Setting, ShowTime }
-import ./sightline
+import ./sightline { Sight }
 import ./sky { Place }
 import ./theater { Theater }
 
@@ -20,6 +22,8 @@ pub type App {
   pub readonly object: Object? = none,
   // The object stays in the middle as the sky moves, until she pans away.
   is_following: Bool = false,
+  // A position in the theater's list of seats.
+  pub readonly seat: Size = 0,
 }
 
 const max_pan_step = 10.0
@@ -80,6 +84,25 @@ pub fn App.center_object(edit self) {
 }
 
 pub fn App.object_center(self) -> Vector? { @to_room().apply((try @object).center(@catalog.value)) }
+
+// How each seat sees the object, or nothing if none is chosen. It's never stored, so never stale.
+pub fn App.sights(self) -> List<Sight> {
+  (object, to_room) = (@object else return [], @to_room())
+  audience.survey(
+    @theater.value,
+    object.positions(@catalog.value).map(position => to_room.apply(position)),
+  )
+}
+
+pub fn App.choose_seat(edit self, seat: Size) {
+  require seat < @theater.seats.size
+
+  @seat = seat
+}
+
+pub fn App.move_seat(edit self, way: Way) {
+  @choose_seat(seat_map.neighbor(@theater.seats, @seat, way))
+}
 
 // Returns the azimuth and the altitude of a point of the dome.
 pub fn App.in_sky(self, point: Vector) -> Angles {

@@ -6,6 +6,7 @@ table Dialog | title: Str {
   place      | "Place"
   time       | "Time"
   search     | "Search"
+  seats      | "Seats"
 }
 
 const list_rows = 12
@@ -15,6 +16,7 @@ const key_guide = [
   ("+ -", "zoom in, out"),
   ("/ c", "search for an object, center it again"),
   ("u 0", "turn the view upright, show the whole dome"),
+  ("w a s d g", "move among the seats, list them"),
   (", . < >", "ten minutes back or on, an hour back or on"),
   ("t p", "type a time, a place"),
   ("[ ]", "turn the sky round the dome"),
@@ -37,6 +39,7 @@ fn Screen.show_dialog(edit self, dialog: Dialog) {
     match dialog {
       :help => @help()
       :search => @search()
+      :seats => @seats()
       :place => @ask("40.7N 74W", (edit app, text) => app.set_place(setting.read_place(text)))
       :time => @ask("2027-01-07 21:30, or either part", (edit app, text) => {
         app.set_time(setting.read_time(text, app.clocks.value, app.setting.time))
@@ -108,6 +111,64 @@ fn Screen.search(edit self) {
 
   if is_entered {
     @app.choose(@matches.value[@selected])
+    @dialog = none
+  }
+}
+
+// `summary` is how the seat sees the object, and is empty if there's none.
+data SeatRow { seat: Size, summary: Text, ink: Ink }
+
+fn Screen.open_seats(edit self) {
+  @open(:seats)
+  @update_seat_rows()
+  @selected = @app.seat
+}
+
+// Lists the seats whose name begins with what's typed, or whose category is that.
+fn Screen.update_seat_rows(edit self) {
+  (wanted, sights) = (unicode.name_key(@typed), @app.sights())
+  var rows = List<SeatRow>()
+  for i, seat in @app.theater.seats {
+    sight = sights.get(i)
+    is_in_group = sight is some(seen)
+      and (seen.category.name == wanted or (seen.is_comfortable() and wanted == "comfortable"))
+    if not (is_in_group or unicode.name_key(seat.name).starts_with(wanted)) { continue }
+    rows.push(match sight {
+      some(seen) => SeatRow {
+        seat: i,
+        summary: "{panel.category_text(seen).pad_end(12)}{panel.verdict(seen, @app.theater.dome)}",
+        ink: panel.sight_ink(seen),
+      }
+      none => SeatRow { seat: i, summary: "", ink: :text }
+    })
+  }
+
+  exact = rows.find_where(row => unicode.name_key(@app.theater.seats[row.seat].name) == wanted)
+  (@seat_rows, @selected) = (Frozen.of(rows), exact else 0)
+}
+
+fn Screen.seats(edit self) {
+  is_entered = ui.text_input("seat", edit @typed, placeholder: "a seat, a category, or comfortable")
+  if ui.has_changed("seat", @typed) { @update_seat_rows() }
+  rows = @seat_rows.value
+  if rows.is_empty() {
+    return ui.label("No seat matches.", style: palette.style(:warning))
+  }
+
+  @selected = ui.list(
+    "seats",
+    rows.size,
+    @selected,
+    takes_focus: false,
+    height: :fixed(list_rows),
+    i => ui.row(gap: 1, () => {
+      ui.label(@app.theater.seats[rows[i].seat].name, width: :fixed(12))
+      ui.label(rows[i].summary, style: palette.style(rows[i].ink))
+    }),
+  )
+
+  if is_entered {
+    @app.choose_seat(rows[@selected].seat)
     @dialog = none
   }
 }

@@ -1,11 +1,13 @@
 // What the screen shows, and what each key does.
 part dialogs
 
+import unicode
 import extra/term_ui as ui
 import ./app { App }
 import ./chart
 import ./input { Mistake }
-import ./palette
+import ./palette { Ink }
+import ./panel
 import ./search { Object }
 import ./setting
 
@@ -17,22 +19,30 @@ pub type Screen {
   mistake: Text = "",
   selected: Size = 0,
   matches: Frozen<List<Object>> = Frozen.of([]),
+  seat_rows: Frozen<List<SeatRow>> = Frozen.of([]),
 }
 
 pub fn Screen.new(take app: App) -> Screen { Screen { app } }
 
-const hints = "? help  q quit  ←↑↓→ pan  +- zoom  / search"
+const hints = "? help  q quit  ←↑↓→ pan  +- zoom  / search  wasd seat"
+const min_panel_width = 33
 
 // This runs again after every key, so the state is changed only inside a handler.
 pub fn Screen.show(edit self) {
   ui.column(height: :fill, style: palette.style(:text), () => {
     @status_line()
-    ui.canvas((edit frame) => chart.draw(edit frame, @app))
+    ui.with_size((columns, _) => ui.row(height: :fill, () => {
+      ui.canvas((edit frame) => chart.draw(edit frame, @app))
+      width = max(min_panel_width, columns / 4)
+      ui.canvas(width: :fixed(width), (edit frame) => panel.draw(edit frame, @app))
+    }))
+
     ui.label(hints, style: palette.style(:muted))
   })
 
   if @dialog is some(dialog) { return @show_dialog(dialog) }
   @chart_keys()
+  @seat_keys()
   @setting_keys()
   if is_typed('?') { @open(:help) }
   if is_typed('q') { ui.quit() }
@@ -63,6 +73,14 @@ fn Screen.chart_keys(edit self) {
   if is_typed('/') { @open_search() }
   if is_typed('c') { @app.center_object() }
   if is_typed('0') { @app.show_whole_dome() }
+}
+
+fn Screen.seat_keys(edit self) {
+  if is_typed('w') { @app.move_seat(:up) }
+  if is_typed('a') { @app.move_seat(:left) }
+  if is_typed('s') { @app.move_seat(:down) }
+  if is_typed('d') { @app.move_seat(:right) }
+  if is_typed('g') { @open_seats() }
 }
 
 fn Screen.setting_keys(edit self) {

@@ -70,3 +70,46 @@ test "a search that finds nothing says so, and changes nothing" {
   expect screen_after("/xyzzy\r").contains("Nothing matches.")
   expect screen_after("/xyzzy\r{escape}") == screen_after("")
 }
+
+// Returns the number of seats on each of the panel's four lines of counts.
+fn counts_on(screen: Str) -> List<Int> {
+  ["△ ahead", "○ overhead", "▽ behind", "× hidden"].filter_map(title => {
+    (try (try screen.cut_text(title).1).words().first()).to_int()
+  })
+}
+
+test "the counts on the screen add up, and match the marks on the plan" (pick: u16, hours: u8) {
+  var app = sample_app()
+  everything = search.find(app.catalog.value, "")
+  app.choose(everything[pick % everything.size])
+  app.move_time(1h * Int(hours))
+  var screen = Screen(app)
+  shown = type_keys(edit screen, "", (80, 24))
+  below_rule = shown.cut_text("─ front ─").1 else panic("there's no plan")
+  plan = below_rule.lines()
+    .map(line => line.char_list().map(c => "{c}"))
+    .map(cells => cells[min(47, cells.size)..].join(""))
+    .join("")
+  marks = [["▲", "△"], ["●", "○"], ["▼", "▽"], ["×"]].map(
+    symbols => symbols.sum(symbol => plan.count(symbol))
+  )
+  expect counts_on(shown) == marks and marks.sum() == 92
+}
+
+test "a star that's down is hidden from every seat" {
+  screen = screen_after("/antares\r")
+  expect counts_on(screen) == [0, 0, 0, 92] and screen.contains("below the horizon")
+}
+
+test "seats are chosen on the plan, or by name" {
+  expect screen_after("").contains("Seat A1")
+  expect screen_after("ddsa").contains("Seat B4")
+  expect screen_after("ge1\r").contains("Seat E1")
+  expect screen_after("ddg\r").contains("Seat A3")
+  expect screen_after("gz9\r").contains("No seat matches.")
+}
+
+test "the list of seats can be narrowed to a category" {
+  screen = screen_after("/rigel\rghidden")
+  expect screen.contains("blocked by star ball") and not screen.contains("too ")
+}
