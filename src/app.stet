@@ -3,7 +3,7 @@ import zone { Zone }
 import ./audience
 import ./camera { Camera, Way, Zoom }
 import ./catalog { Catalog }
-import ./geometry { Angles, Matrix, Vector, angles_of }
+import ./geometry { Angles, Matrix, Vector, angles_of, direction, z_axis }
 import ./search { Object }
 import ./seat_map
 import ./setting { Setting, ShowTime }
@@ -24,6 +24,8 @@ pub type App {
   is_following: Bool = false,
   // A position in the theater's list of seats.
   pub readonly seat: Size = 0,
+  // Whether the chart is the view from that seat.
+  pub readonly is_seated: Bool = false,
 }
 
 const max_pan_step = 10.0
@@ -49,10 +51,15 @@ pub fn App.to_room(self) -> Matrix {
   @theater.dome.from_horizon(@setting.front).times(sky.to_horizon(@setting.place, @setting.time))
 }
 
-// The chart is the view from the dome's center, where the sky has its true shape.
-pub fn App.eye(self) -> Vector { Vector.zero() }
+// Out of a seat, the chart is the view from the dome's center, where the sky has its true shape.
+pub fn App.eye(self) -> Vector {
+  if @is_seated { @theater.seats[@seat].eye } else { Vector.zero() }
+}
 
-fn App.vertical(self) -> Vector { @theater.dome.pole() }
+// What's upright: the room from a seat, and otherwise the tilted sky.
+fn App.vertical(self) -> Vector {
+  if @is_seated { z_axis } else { @theater.dome.pole() }
+}
 
 pub fn App.pan(edit self, way: Way) {
   @camera = @camera.panned(way, min(@zoom.field / 12.0, max_pan_step), @vertical())
@@ -66,8 +73,7 @@ pub fn App.turn_upright(edit self) { @camera = Camera.toward(@camera.forward, @v
 
 pub fn App.show_whole_dome(edit self) {
   @camera = Camera.toward(@theater.dome.pole(), @theater.dome.pole())
-  @zoom = :whole_dome
-  @is_following = false
+  (@zoom, @is_following, @is_seated) = (:whole_dome, false, false)
 }
 
 // Makes this the object whose sightlines are shown, and centers it.
@@ -98,6 +104,25 @@ pub fn App.choose_seat(edit self, seat: Size) {
   require seat < @theater.seats.size
 
   @seat = seat
+  if @is_seated { @sit() }
+}
+
+// Looks from the seat at the object that's being followed, or else where the seat rests a head.
+fn App.sit(edit self) {
+  @is_seated = true
+  if @is_following { return @center_object() }
+  seat = @theater.seats[@seat]
+  @camera = Camera.toward(direction(seat.facing, seat.recline), z_axis)
+}
+
+pub fn App.toggle_seat_view(edit self) {
+  if not @is_seated {
+    if @zoom == :whole_dome { @zoom_in() }
+    return @sit()
+  }
+
+  @is_seated = false
+  if @is_following { @center_object() } else { @turn_upright() }
 }
 
 pub fn App.move_seat(edit self, way: Way) {

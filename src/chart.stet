@@ -2,9 +2,10 @@
 import extra/tui { Frame }
 import ./app { App }
 import ./camera { Lens, Zoom, cell_middle }
-import ./geometry { Matrix, Vector, direction }
+import ./geometry { Matrix, Vector, direction, vector }
 import ./palette { Backdrop, Ink }
 import ./sheet { Sheet, cell_of }
+import ./sightline
 import ./tracing { Projector, part_toward }
 
 const compass_points = ["N", "NE", "E", "SE", "S", "SW", "W", "NW"]
@@ -49,21 +50,43 @@ pub fn draw(edit frame: Frame, app: App) {
   if chosen is some((column, row)) { chart.name_object(column, row) }
   for (star, column, row) in named { chart.name_star(star, column, row) }
   chart.name_figures()
+  if app.is_seated { chart.name_obstructions() }
   chart.sheet.paint(edit frame)
 }
 
+// What the eye meets along a unit line of sight.
 fn backdrop(app: App, line: Vector) -> Backdrop {
-  if line.dot(app.theater.dome.pole()) >= 0.0 { :sky } else { :ground }
+  dome = app.theater.dome
+  eye = app.eye()
+  point = dome.point_along(eye, line)
+  if not app.is_seated {
+    return if point is none { :ground } else { :sky }
+  }
+
+  far_side = eye + line * (eye.length() + dome.radius)
+  end = if point is some(met) { met * dome.radius } else { far_side }
+  if dome.obstructions.any(thing => thing.blocks(eye, end)) { return :solid }
+  if point is none { return :ground }
+  head = sightline.head_angles(app.theater.seats[app.seat], line)
+  if sightline.strain(dome.neck, head) is none { :easy_sky } else { :sky }
 }
 
 fn Chart.position(self, star: Size) -> Vector { @to_room.apply(@app.catalog.stars[star].position) }
 
 fn Chart.cell(self, point: Vector) -> (Int, Int)? { cell_of(try @projector.dot(point)) }
 
-// What's below the horizon isn't on the dome. It's drawn in gray, except around the whole dome.
-fn Chart.shows_sunken(self) -> Bool { @app.zoom != :whole_dome }
+// What's below the horizon isn't on the dome. It's drawn in gray, except around the whole dome and
+// from a seat.
+fn Chart.shows_sunken(self) -> Bool { @app.zoom != :whole_dome and not @app.is_seated }
 
-fn Chart.shows(self, point: Vector) -> Bool { point.dot(@pole) >= 0.0 or @shows_sunken() }
+// From a seat, this is the same test that the verdict makes.
+fn Chart.shows(self, point: Vector) -> Bool {
+  if @app.is_seated {
+    return sightline.cover(@app.theater.dome, @app.eye(), point) is none
+  }
+
+  point.dot(@pole) >= 0.0 or @shows_sunken()
+}
 
 fn Chart.ink_at(self, point: Vector, ink: Ink) -> Ink {
   if point.dot(@pole) >= 0.0 { ink } else { :sunken }
@@ -86,10 +109,12 @@ fn Chart.draw_rim(edit self) {
 fn Chart.draw_compass(edit self) {
   for i, name in compass_points {
     (column, row) = @cell(@on_horizon(F64(i) * 45.0)) else continue
-    _ = @sheet.mark(column, row, name, :compass)
+    if not @sheet.is_solid(column, row) { _ = @sheet.mark(column, row, name, :compass) }
   }
 
-  if @cell(@pole) is some((column, row)) { _ = @sheet.mark(column, row, "+", :rim) }
+  if @cell(@pole) is some((column, row)) and @shows(@pole) {
+    _ = @sheet.mark(column, row, "+", :rim)
+  }
 }
 
 fn Chart.draw_figures(edit self) {
@@ -106,10 +131,18 @@ fn Chart.draw_figures(edit self) {
   }
 }
 
-// The chosen object is marked however faint it is. Returns its cell.
+// The chosen object is marked however faint it is, and crossed out if the seat can't see its
+// middle. Returns its cell.
 fn Chart.mark_object(edit self) -> (Int, Int)? {
-  (column, row) = try @cell(try @app.object_center())
-  if @sheet.mark(column, row, "◎", :chosen) { (column, row) } else { none }
+  center = try @app.object_center()
+  (column, row) = try @cell(center)
+  (symbol, ink): (Str, Ink) = if @app.is_seated and not @shows(center) {
+    ("⊗", :warning)
+  } else {
+    ("◎", :chosen)
+  }
+
+  if @sheet.mark(column, row, symbol, ink) { (column, row) } else { none }
 }
 
 fn Chart.name_object(edit self, column: Int, row: Int) {
@@ -152,12 +185,20 @@ fn Chart.name_star(edit self, star: Size, column: Int, row: Int) {
 fn Chart.name_figures(edit self) {
   if @detail.field > 90.0 { return }
   for index, figure in @app.catalog.constellations {
-    if @app.object == :constellation(index) { continue }
     center = @to_room.apply(figure.center)
+    if @app.object == :constellation(index) or not @shows(center) { continue }
     (column, row) = @cell(center) else continue
     (name, ink) = (figure.name.upper_ascii(), @ink_at(center, :figure_name))
     for shift in [0, -1, 1, -2, 2] {
       if @sheet.label(column, row + shift, name, ink, max_covered: 0) { break }
     }
+  }
+}
+
+fn Chart.name_obstructions(edit self) {
+  for thing in @app.theater.dome.obstructions {
+    (column, row) =
+      @cell(vector(thing.x, thing.y, thing.z) * (1.0 / @projector.radius)) else continue
+    _ = @sheet.mark(column - tui.display_width(thing.name) / 2, row, thing.name, :text)
   }
 }

@@ -63,3 +63,33 @@ test "Orion isn't mirrored: Betelgeuse is above and to the left of Rigel" {
 
   expect spots[0].x < spots[1].x and spots[0].y < spots[1].y
 }
+
+test "from any seat the object is in the middle, and crossed out just if it's hidden" (
+  pick: u16,
+  seat: u8,
+  hours: u8,
+) {
+  var app = sample_app()
+  app.choose(:star(pick % app.catalog.stars.size))
+  app.toggle_seat_view()
+  app.choose_seat(seat % app.theater.seats.size)
+  app.move_time(1h * Int(hours))
+  expect middle_of(drawn(app)) == if app.sights()[app.seat].category == :hidden { '⊗' } else { '◎' }
+  app.toggle_seat_view()
+  expect middle_of(drawn(app)) == '◎'
+}
+
+test "the backdrop behind a star agrees with the verdict on it" (pick: u16, seat: u8, hours: u8) {
+  var app = sample_app()
+  app.choose(:star(pick % app.catalog.stars.size))
+  app.choose_seat(seat % app.theater.seats.size)
+  app.move_time(1h * Int(hours))
+  app.toggle_seat_view()
+  behind = backdrop(app, app.camera.forward)
+  match app.sights()[app.seat].trouble {
+    none => expect behind == :easy_sky
+    some(:blocked(_)) => expect behind == :solid
+    some(:below_horizon) => {}  // It isn't on the dome, so anything may be in that direction.
+    some(:too_far_round | :too_high | :too_low) => expect behind == :sky
+  }
+}

@@ -17,6 +17,7 @@ const key_guide = [
   ("/ c", "search for an object, center it again"),
   ("u 0", "turn the view upright, show the whole dome"),
   ("w a s d g", "move among the seats, list them"),
+  ("v", "view the dome from the seat, or leave it"),
   (", . < >", "ten minutes back or on, an hour back or on"),
   ("t p", "type a time, a place"),
   ("[ ]", "turn the sky round the dome"),

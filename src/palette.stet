@@ -21,10 +21,13 @@ pub table Ink | color: Color   | is_bold: Bool {
   behind      | :numbered(177) | false
 }
 
+// `easy_sky` is the part of the dome that's within the neck angles, and `solid` is an obstruction.
 pub table Backdrop | color: Color {
   panel            | :numbered(234)
   sky              | :rgb(6, 10, 30)
+  easy_sky         | :rgb(4, 52, 50)
   ground           | :rgb(30, 26, 24)
+  solid            | :numbered(237)
 }
 
 pub fn style(ink: Ink, backdrop: Backdrop = :panel) -> Style {

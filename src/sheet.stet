@@ -5,7 +5,7 @@ import ./palette { Backdrop, Ink }
 import ./tracing { Dot }
 
 // `dots` has a bit for each braille dot. A cell is taken once it has a mark or a label.
-data Cell { backdrop: Backdrop, dots: u8 = 0, ink: Ink = :figure, is_taken: Bool = false }
+data Cell { backdrop: Backdrop, dots: u8 = 0, ink: Ink = :sunken, is_taken: Bool = false }
 data Writing { column: Int, row: Int, text: Text, ink: Ink }
 
 pub type Sheet {
@@ -35,13 +35,15 @@ fn Sheet.index(self, column: Int, row: Int) -> Int? {
   if 0 <= column < @columns and 0 <= row < @rows { row * @columns + column } else { none }
 }
 
-pub fn Sheet.backdrop(self, column: Int, row: Int) -> Backdrop? {
-  @cells[try @index(column, row)].backdrop
+pub fn Sheet.is_solid(self, column: Int, row: Int) -> Bool {
+  @index(column, row) is some(index) and @cells[index].backdrop == :solid
 }
 
+// Dots are on the dome, so they're left out behind something solid.
 pub fn Sheet.plot(edit self, dot: Dot, ink: Ink) {
   (column, row) = cell_of(dot)
   edit cell = @cells[@index(column, row) else return]
+  if cell.backdrop == :solid { return }
   cell.dots |= braille_bits[dot.y.floor_mod(dots_down)][dot.x.floor_mod(dots_across)]
   cell.ink = ink
 }
@@ -105,12 +107,22 @@ fn Sheet.write(edit self, column: Int, row: Int, text: Str, ink: Ink) {
 pub fn Sheet.paint(self, edit frame: Frame) {
   for index, cell in @cells {
     braille = Char.of(0x2800 + u32(cell.dots)) else panic("every pattern is a character")
-    symbol = if cell.dots == 0 { " " } else { "{braille}" }
+    blank = if cell.backdrop == :solid { "░" } else { " " }
+    symbol = if cell.dots == 0 { blank } else { "{braille}" }
     frame.put(index % @columns, index / @columns, symbol, palette.style(cell.ink, cell.backdrop))
   }
 
   for writing in @writings {
-    backdrop = @cells[writing.row * @columns + writing.column].backdrop
-    frame.put(writing.column, writing.row, writing.text, palette.style(writing.ink, backdrop))
+    // Each letter keeps its own cell's backdrop, if it's sure to take just one cell.
+    pieces: List<Text> = if writing.text.is_ascii() {
+      writing.text.char_list().map(c => "{c}")
+    } else {
+      [writing.text]
+    }
+
+    for i, piece in pieces {
+      backdrop = @cells[writing.row * @columns + writing.column + i].backdrop
+      frame.put(writing.column + i, writing.row, piece, palette.style(writing.ink, backdrop))
+    }
   }
 }

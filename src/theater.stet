@@ -95,3 +95,14 @@ pub fn Dome.from_horizon(self, front: F64) -> Matrix {
 pub fn Seat.from_room(self, v: Vector) -> Vector {
   rotate(rotate(v, z_axis, @facing), x_axis, -@recline)
 }
+
+// Returns the point of the dome that a unit line of sight from under it meets, or none if the line
+// passes below the rim. Like a star's point, it's a unit vector from the center.
+pub fn Dome.point_along(self, eye: Vector, line: Vector) -> Vector? {
+  closest = -eye.dot(line)
+  spare = @radius * @radius - (eye + line * closest).length_squared()
+  if spare < 0.0 { return none }
+  distance = closest + spare.sqrt()
+  point = (eye + line * distance) * (1.0 / @radius)
+  if distance > 0.0 and point.dot(@pole()) >= 0.0 { point } else { none }
+}

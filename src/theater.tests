@@ -1,4 +1,6 @@
+import random
 import ./geometry { angle_between, y_axis }
+import ./helpers { any_direction, sample_theater }
 import ./samples
 
 fn problem_with(dome: Str, seats: Str = "A1,0,0,0,,\n") -> Text {
@@ -53,4 +55,16 @@ test "a seat's resting gaze follows its facing and recline" {
   seat = Seat { name: "A1", eye: Vector.zero(), facing: 40.0, recline: 25.0 }
   expect angle_between(seat.from_room(direction(40.0, 25.0)), y_axis) < 1e-9
   expect angle_between(seat.from_room(direction(130.0, 0.0)), x_axis) < 1e-9
+}
+
+test "a line of sight meets the dome where it's aimed, and misses it below the rim" (seed: u32) {
+  var rng = random.new(seed)
+  sample = sample_theater()
+  (eye, point) = (sample.seats[rng.below(sample.seats.size)].eye, any_direction(edit rng))
+  found = sample.dome.point_along(eye, (point * 7.5 - eye).normalize_or_zero())
+  if point.dot(sample.dome.pole()) < 0.0 {
+    expect found is none
+  } else {
+    expect found is some(met) and angle_between(met, point) < 1e-9
+  }
 }

@@ -24,7 +24,7 @@ pub type Screen {
 
 pub fn Screen.new(take app: App) -> Screen { Screen { app } }
 
-const hints = "? help  q quit  ←↑↓→ pan  +- zoom  / search  wasd seat"
+const hints = "? help  q quit  ←↑↓→ pan  +- zoom  / search  wasd seat  v sit"
 const min_panel_width = 33
 
 // This runs again after every key, so the state is changed only inside a handler.
@@ -57,6 +57,9 @@ fn Screen.status_line(self) {
     ui.label(setting.place_text(@app.setting.place))
     ui.label("front {setting.azimuth_text(@app.setting.front)}")
     ui.label("field {@app.zoom.field}°")
+    if @app.is_seated {
+      ui.label("from {@app.theater.seats[@app.seat].name}", style: palette.style(:compass))
+    }
   })
 }
 
@@ -80,6 +83,7 @@ fn Screen.seat_keys(edit self) {
   if is_typed('a') { @app.move_seat(:left) }
   if is_typed('s') { @app.move_seat(:down) }
   if is_typed('d') { @app.move_seat(:right) }
+  if is_typed('v') { @app.toggle_seat_view() }
   if is_typed('g') { @open_seats() }
 }
 

@@ -113,3 +113,11 @@ test "the list of seats can be narrowed to a category" {
   screen = screen_after("/rigel\rghidden")
   expect screen.contains("blocked by star ball") and not screen.contains("too ")
 }
+
+test "from a seat, an obstruction hides the stars behind it" {
+  clear = screen_after("/orion\rgC8\rv")
+  expect clear.contains("from C8") and clear.contains("Rigel")
+  blocked = screen_after("/orion\rgF8\rv")
+  expect blocked.contains("from F8") and blocked.contains("░") and not blocked.contains("Saiph")
+  expect screen_after("/orion\rvv") == screen_after("/orion\r")
+}
