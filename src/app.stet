@@ -10,6 +10,7 @@ import ./setting { Setting, ShowTime }
 import ./sightline { Sight }
 import ./sky { Place }
 import ./theater { Theater }
+import ./tour { Stop, Tour }
 
 // The state is copied for each key, so what's large is frozen. The camera is in room coordinates.
 pub type App {
@@ -26,6 +27,7 @@ pub type App {
   pub readonly seat: Size = 0,
   // Whether the chart is the view from that seat.
   pub readonly is_seated: Bool = false,
+  pub tour: Tour = Tour.new(),
 }
 
 const max_pan_step = 10.0
@@ -47,9 +49,7 @@ pub fn App.new(
 }
 
 // Turns a position in the catalog into a point of the dome.
-pub fn App.to_room(self) -> Matrix {
-  @theater.dome.from_horizon(@setting.front).times(sky.to_horizon(@setting.place, @setting.time))
-}
+pub fn App.to_room(self) -> Matrix { @setting.to_room(@theater.dome) }
 
 // Out of a seat, the chart is the view from the dome's center, where the sky has its true shape.
 pub fn App.eye(self) -> Vector {
@@ -93,11 +93,13 @@ pub fn App.object_center(self) -> Vector? { @to_room().apply((try @object).cente
 
 // How each seat sees the object, or nothing if none is chosen. It's never stored, so never stale.
 pub fn App.sights(self) -> List<Sight> {
-  (object, to_room) = (@object else return [], @to_room())
-  audience.survey(
-    @theater.value,
-    object.positions(@catalog.value).map(position => to_room.apply(position)),
-  )
+  @sights_at(Stop { object: @object else return [], setting: @setting })
+}
+
+pub fn App.sights_at(self, stop: Stop) -> List<Sight> {
+  to_room = stop.setting.to_room(@theater.dome)
+  points = stop.object.positions(@catalog.value).map(position => to_room.apply(position))
+  audience.survey(@theater.value, points)
 }
 
 pub fn App.choose_seat(edit self, seat: Size) {
@@ -151,3 +153,17 @@ pub fn App.move_time(edit self, by: Duration) {
 pub fn App.turn_sky(edit self, degrees: F64) {
   @change_setting(Setting { ..@setting, front: (@setting.front + degrees).floor_mod(360.0) })
 }
+
+// Adds the object to the tour, in the sky as it is now.
+pub fn App.add_stop(edit self) {
+  @tour.add(Stop { object: @object else return, setting: @setting })
+}
+
+pub fn App.visit_stop(edit self, at: Int) {
+  stop = @tour.visit(at) else return
+  @setting = stop.setting
+  @choose(stop.object)
+}
+
+// Goes to the next stop or the one before, or to the first if none is current.
+pub fn App.step_tour(edit self, by: Int) { @visit_stop(@tour.current.map(at => at + by) else 0) }

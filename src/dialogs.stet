@@ -7,6 +7,7 @@ table Dialog | title: Str {
   time       | "Time"
   search     | "Search"
   seats      | "Seats"
+  tour       | "Tour"
 }
 
 const list_rows = 12
@@ -21,6 +22,8 @@ const key_guide = [
   (", . < >", "ten minutes back or on, an hour back or on"),
   ("t p", "type a time, a place"),
   ("[ ]", "turn the sky round the dome"),
+  ("m o", "add the object to the tour, open the tour"),
+  ("n b", "go to the next stop, go back"),
   ("q", "quit"),
 ]
 
@@ -30,7 +33,7 @@ fn Screen.open(edit self, dialog: Dialog) {
 
 // `ui.dialog` has the terminal's own background, which may be a glaring white.
 fn floating(title: Str, contents: fn()) {
-  ui.overlay(:center, width: :fixed(66), () => ui.column(style: palette.style(:text), () => {
+  ui.overlay(:center, width: :fixed(72), () => ui.column(style: palette.style(:text), () => {
     ui.panel("{title} (Esc closes)", border_style: palette.style(:compass), contents)
   }))
 }
@@ -41,6 +44,7 @@ fn Screen.show_dialog(edit self, dialog: Dialog) {
       :help => @help()
       :search => @search()
       :seats => @seats()
+      :tour => @tour()
       :place => @ask("40.7N 74W", (edit app, text) => app.set_place(setting.read_place(text)))
       :time => @ask("2027-01-07 21:30, or either part", (edit app, text) => {
         app.set_time(setting.read_time(text, app.clocks.value, app.setting.time))
@@ -172,4 +176,54 @@ fn Screen.seats(edit self) {
     @app.choose_seat(rows[@selected].seat)
     @dialog = none
   }
+}
+
+fn Screen.open_tour(edit self) {
+  @open(:tour)
+  @stop_rows = @app.tour.stops.map(stop => stop_row(@app, stop))
+  @selected = @app.tour.current else 0
+}
+
+fn stop_row(app: App, stop: Stop) -> Text {
+  sights = app.sights_at(stop)
+  title = tui.truncate(stop.object.title(app.catalog.value), 14)
+  padding = " ".repeat(15 - tui.display_width(title))
+  counts = Category.all.map(category => "{audience.count(sights, category).seats}".pad_start(9))
+  comfortable = "{sights.count(sight => sight.is_comfortable())}".pad_start(12)
+  "{title}{padding}{app.clocks.format("%H:%M", stop.setting.time)}{counts.join("")}{comfortable}"
+}
+
+fn Screen.tour(edit self) {
+  if @stop_rows.is_empty() {
+    return ui.text("No stops yet. Search for an object, and press m to add it.")
+  }
+
+  ui.label(
+    "object          time    ahead overhead   behind   hidden comfortable",
+    style: palette.style(:muted),
+  )
+  @selected = ui.list("stops", @stop_rows.size, @selected, height: :at_most(list_rows), i => {
+    ui.label(@stop_rows[i])
+  })
+
+  ui.label("Enter go there  [ ] move earlier, later  x remove", style: palette.style(:muted))
+
+  if ui.is_pressed(:enter) {
+    @app.visit_stop(@selected)
+    @dialog = none
+  }
+
+  if is_typed('[') { @move_stop(@selected - 1) }
+  if is_typed(']') { @move_stop(@selected + 1) }
+  if is_typed('x') {
+    @app.tour.remove(@selected)
+    _ = @stop_rows.remove(@selected)
+  }
+}
+
+fn Screen.move_stop(edit self, to: Int) {
+  if not (0 <= to < @stop_rows.size) { return }
+  @app.tour.swap(@selected, to)
+  @stop_rows.swap(@selected, to)
+  @selected = to
 }

@@ -1,10 +1,10 @@
 // Which sky is on the dome, and how the presenter writes a place and a time.
 import time
 import zone { LocalTime, Zone }
-import ./geometry { Angles }
+import ./geometry { Angles, Matrix }
 import ./input { Mistake }
 import ./sky { Latitude, Longitude, Place }
-import ./theater { Bearing }
+import ./theater { Bearing, Dome }
 
 // The years 1 to 9998, so that every time zone has a date for it.
 const earliest = Moment.from_seconds(-62_135_596_800)
@@ -13,6 +13,11 @@ pub type ShowTime = Moment where earliest <= it <= latest, "must be in the years
 
 // `front` is the compass direction that's at the front of the dome.
 pub data Setting { place: Place, time: ShowTime, front: Bearing }
+
+// Turns a position in the catalog into a point of the dome.
+pub fn Setting.to_room(self, dome: Dome) -> Matrix {
+  dome.from_horizon(@front).times(sky.to_horizon(@place, @time))
+}
 
 // Reads a latitude and a longitude, as in "40.7, -74" or "40.7°N 74°W".
 pub fn read_place(text: Str) -> Place {

@@ -3,13 +3,17 @@ part dialogs
 
 import unicode
 import extra/term_ui as ui
+import extra/tui
 import ./app { App }
+import ./audience
 import ./chart
 import ./input { Mistake }
 import ./palette { Ink }
 import ./panel
 import ./search { Object }
 import ./setting
+import ./sightline { Category }
+import ./tour { Stop }
 
 // The fields after `dialog` belong to the dialog that's open.
 pub type Screen {
@@ -19,12 +23,13 @@ pub type Screen {
   mistake: Text = "",
   selected: Size = 0,
   matches: Frozen<List<Object>> = Frozen.of([]),
+  stop_rows: List<Text> = [],
   seat_rows: Frozen<List<SeatRow>> = Frozen.of([]),
 }
 
 pub fn Screen.new(take app: App) -> Screen { Screen { app } }
 
-const hints = "? help  q quit  ←↑↓→ pan  +- zoom  / search  wasd seat  v sit"
+const hints = "? help  q quit  / search  +- zoom  wasd seat  v sit  m add stop"
 const min_panel_width = 33
 
 // This runs again after every key, so the state is changed only inside a handler.
@@ -37,13 +42,14 @@ pub fn Screen.show(edit self) {
       ui.canvas(width: :fixed(width), (edit frame) => panel.draw(edit frame, @app))
     }))
 
-    ui.label(hints, style: palette.style(:muted))
+    @hint_line()
   })
 
   if @dialog is some(dialog) { return @show_dialog(dialog) }
   @chart_keys()
   @seat_keys()
   @setting_keys()
+  @tour_keys()
   if is_typed('?') { @open(:help) }
   if is_typed('q') { ui.quit() }
 }
@@ -61,6 +67,12 @@ fn Screen.status_line(self) {
       ui.label("from {@app.theater.seats[@app.seat].name}", style: palette.style(:compass))
     }
   })
+}
+
+fn Screen.hint_line(self) {
+  stops = @app.tour.stops.size
+  progress = if @app.tour.current is some(at) { "{at + 1}/{stops}" } else { "({stops})" }
+  ui.label("{hints}  o tour {progress}", style: palette.style(:muted))
 }
 
 fn is_typed(key: Char) -> Bool { ui.is_pressed(:char(key)) }
@@ -96,4 +108,11 @@ fn Screen.setting_keys(edit self) {
   if is_typed(']') { @app.turn_sky(15.0) }
   if is_typed('t') { @open(:time) }
   if is_typed('p') { @open(:place) }
+}
+
+fn Screen.tour_keys(edit self) {
+  if is_typed('m') { @app.add_stop() }
+  if is_typed('n') { @app.step_tour(1) }
+  if is_typed('b') { @app.step_tour(-1) }
+  if is_typed('o') { @open_tour() }
 }

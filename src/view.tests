@@ -121,3 +121,48 @@ test "from a seat, an obstruction hides the stars behind it" {
   expect blocked.contains("from F8") and blocked.contains("░") and not blocked.contains("Saiph")
   expect screen_after("/orion\rvv") == screen_after("/orion\r")
 }
+
+const three_stops = "/orion\rm/vega\r>>]m/sirius\rm"
+
+fn stops_after(keys: Str) -> List<Text> {
+  var screen = Screen(sample_app())
+  _ = type_keys(edit screen, keys)
+  screen.app.tour.stops.map(stop => stop.object.title(screen.app.catalog.value))
+}
+
+test "stops are added, moved and removed" {
+  expect stops_after("m").is_empty() and screen_after("o").contains("No stops yet")
+  expect stops_after("{three_stops}m") == ["Orion", "Vega", "Sirius"]
+  expect stops_after("{three_stops}o][[[") == ["Sirius", "Orion", "Vega"]
+  expect stops_after("{three_stops}o{up}x") == ["Orion", "Sirius"]
+  expect stops_after("{three_stops}oxxxx").is_empty()
+}
+
+test "a stop brings back its own sky" {
+  expect status_after("{three_stops}bbb") == status_after("/orion\r")
+  expect status_after("{three_stops}bbn") == status_after("/vega\r>>]")
+  expect counts_on(screen_after("{three_stops}o{up}{up}\r")) == [90, 2, 0, 0]
+}
+
+test "the tour counts each stop in its own sky" {
+  row = screen_after("{three_stops}o").lines().first_where(line => line.contains("│Orion"))
+  expect row is some(line)
+    and line.contains("21:00       90        2        0        0          64")
+}
+
+const every_key = "+-u0c/,.<>[]tpwasdgvmnbox?\r\x1b\t1e"
+
+test "no keys make it panic, on a screen of any size" (keys: List<u8>, columns: u8, rows: u8) {
+  var screen = Screen(sample_app()), typed = "/a\r"
+  for key in keys.first_items(12) {
+    typed.add(
+      if key % 5 == 0 {
+        "\x1b[{Char('A' + key % 4)}"
+      } else {
+        "{Char(every_key[key % every_key.size])}"
+      }
+    )
+  }
+
+  _ = type_keys(edit screen, typed, (columns % 100, rows % 40))
+}

@@ -1,0 +1,38 @@
+// The show that's being planned: a list of objects, each with the sky that it's shown in.
+import ./search { Object }
+import ./setting { Setting }
+
+pub data Stop { object: Object, setting: Setting }
+
+// `current` is the stop that was last added or visited.
+pub type Tour { pub readonly stops: List<Stop> = [], pub readonly current: Size? = none }
+  claim if @current is some(at) { at < @stops.size }
+
+pub fn Tour.new(take stops: List<Stop> = []) -> Tour { Tour { stops } }
+
+// Adds a stop at the end. Pressing the key twice doesn't add it twice.
+pub fn Tour.add(edit self, stop: Stop) {
+  if @stops.last() != stop { @stops.push(stop) }
+  @current = @stops.size - 1
+}
+
+pub fn Tour.remove(edit self, at: Size) {
+  require at < @stops.size
+
+  _ = @stops.remove(at)
+  @current = none
+}
+
+pub fn Tour.swap(edit self, a: Size, b: Size) {
+  require a < @stops.size, b < @stops.size
+
+  @stops.swap(a, b)
+  @current = none
+}
+
+// Makes a stop the current one and returns it, or returns none if there's no such stop.
+pub fn Tour.visit(edit self, at: Int) -> Stop? {
+  stop = try @stops.get(at)
+  @current = at
+  stop
+}
