@@ -15,6 +15,8 @@ import ./input { Mistake }
 import ./samples
 import ./setting { Setting }
 import ./theater { Dome, Theater }
+import ./tour { Stop, Tour }
+import ./tour_file
 import ./view { Screen }
 
 // A star chart on a tilted planetarium dome, which shows the seats that can see each object. It has
@@ -24,6 +26,7 @@ data Options {
   lines: cli.File?,      // the constellation lines, as CSV: constellation, stars
   dome: cli.File?,       // the dome, its tilt, the neck angles and the obstructions, as JSON
   seats: cli.File?,      // the seats, as CSV: seat, x, y, z, facing, recline
+  tour: cli.File?,       // where the tour is kept. Without this, it's printed at the end
   place: Text?,          // such as 40.7N,74W, if it isn't the dome's own
   time: Text = "21:00",  // a date, a time of day or both, such as "2027-01-07 21:30"
 } where (dome is none) == (seats is none), "--dome and --seats have to be given together"
@@ -56,11 +59,52 @@ fn load(options: Options) -> App {
   clocks = zone.local(system.time_zone()) catch e { fail Mistake { message: "{e}" } }
   place = if options.place is some(text) { setting.read_place(text) } else { dome.place }
   time = setting.read_time(options.time, clocks, Clock.now())
-  App(catalog, theater, clocks, Setting { place, time, front: dome.front })
+  stops = read_with(
+    options.tour,
+    tour_file.write([], catalog),
+    text => tour_file.read(text, catalog),
+  ) catch io.Error { reason: :missing, .. } {
+    []
+  }
+
+  var app = App(catalog, theater, clocks, Setting { place, time, front: dome.front })
+  app.tour = Tour(stops)
+  app
+}
+
+// `tried` is the tour as it was loaded, or as it was at the last attempt to save it.
+data State { screen: Screen, tried: List<Stop>, is_saved: Bool = true }
+
+fn tour_text(app: App) -> Text { tour_file.write(app.tour.stops, app.catalog.value) }
+
+fn save_tour(edit state: State, path: Path) {
+  (state.tried, state.is_saved) = (state.screen.app.tour.stops, false)
+  io.save(path, tour_text(state.screen.app)) catch e {
+    state.screen.warning = "The tour isn't saved: {e}"
+    return
+  }
+
+  (state.is_saved, state.screen.warning) = (true, "")
+}
+
+// Makes sure that her work outlives the program, by printing it if it isn't in a file. Returns
+// false if it should have been.
+fn keep_tour(edit state: State, file: Path?) -> Bool {
+  path = file else {
+    if not state.screen.app.tour.stops.is_empty() { Console.print(tour_text(state.screen.app)) }
+    return true
+  }
+
+  if not state.is_saved or state.screen.app.tour.stops != state.tried {
+    save_tour(edit state, path)
+  }
+
+  if not state.is_saved { Console.print(tour_text(state.screen.app)) }
+  state.is_saved
 }
 
 // Takes over the terminal, runs the view until it ends, and then puts the terminal back.
-fn run_on_screen(edit state: Screen) -> ui.Ending {
+fn run_on_screen(edit state: State, tour_path: Path?) -> ui.Ending {
   options = ui.Options {
     theme: ui.Theme { focus: tui.Style { bold: true } },
     uses_mouse: false,
@@ -69,7 +113,10 @@ fn run_on_screen(edit state: Screen) -> ui.Ending {
 
   (ending, received) = terminal.full_screen(time_to_stop, screen => with ScreenIo = screen.io() {
     ui.run(edit state, options, (edit draft, edit provider) => with ui.View = edit provider {
-      draft.show()
+      draft.screen.show()
+      if tour_path is some(path) and draft.screen.app.tour.stops != draft.tried {
+        save_tour(edit draft, path)
+      }
     })
   })
 
@@ -87,9 +134,15 @@ fn main() -> u8 {
     }
   }
 
-  var state = Screen(app)
-  ending = run_on_screen(edit state) catch e {
+  tour_path = options.tour?.path()
+  var state = State { tried: app.tour.stops, screen: Screen(app) }
+  ending = run_on_screen(edit state, tour_path) catch e {
+    _ = keep_tour(edit state, tour_path)
     return io.report(1, "sightline: can't use the terminal: {e}")
+  }
+
+  if not keep_tour(edit state, tour_path) {
+    return io.report(1, "sightline: the tour couldn't be saved, so it's printed above")
   }
 
   match ending {

@@ -1,7 +1,9 @@
 // These tests run the real main on a fake terminal. Time is simulated, so waiting takes no time.
+import sim
 import sockets { FakeSignals }
 import system { FakeDisk, FakeEnv, FakeLog, FakeStdin, FakeStdout }
 import unix { FakeTerminal }
+import ./helpers
 
 with Env = FakeEnv.new(),
   Fs, Disk = FakeDisk.new(),
@@ -69,4 +71,54 @@ test "the place and the time can be given" {
 
 test "a place that isn't one is refused" {
   expect refusal(["--place", "95,0"]) == "sightline: a latitude is from -90 to 90"
+}
+
+test "the tour is saved as it changes, and is there the next time" {
+  run_as_written()
+  Env.arguments = ["--tour", "show.json"]
+  Stdin.after(1s, "/vega\rm")
+  Signals.after(2s, :term)
+  _ = main()
+  expect io.read_text("show.json").contains("alf-Lyr")
+
+  Stdin.after(1s, "/orion\rmq")
+  expect main() == 0
+  saved = io.read_text("show.json")
+  expect saved.contains("alf-Lyr") and saved.contains("Orion")
+}
+
+test "with no file, the tour is printed at the end" {
+  run_as_written()
+  Stdin.after(1s, "/vega\rmq")
+  expect main() == 0 and Stdout.out.contains(`"star": "alf-Lyr"`)
+}
+
+test "a tour that can't be saved is warned of, and printed" {
+  run_as_written()
+  Env.arguments = ["--tour", "nowhere/show.json"]
+  Stdin.after(1s, "/vega\rm")
+  Stdin.after(2s, "q")
+  expect main() == 1 and Stdout.out.contains("isn't saved")
+  expect Stdout.out.contains(`"star": "alf-Lyr"`)
+}
+
+test "a file that isn't a tour is refused, and left alone" {
+  run_as_written()
+  io.save("dome.json", samples.dome)
+  expect refusal(["--tour", "dome.json"]).starts_with("sightline: dome.json: ")
+  expect io.read_text("dome.json") == samples.dome
+}
+
+test "whatever fails, the file holds the old tour or the new one" {
+  app = helpers.sample_app()
+  stop = Stop { object: :star(0), setting: app.setting }
+  before = tour_file.write([stop], app.catalog.value)
+  Fs.files["show.json"] = copy before.bytes
+  var changed = copy app
+  changed.tour = Tour([stop, stop])
+  var state = State { tried: [stop], screen: Screen(changed) }
+  simulate(() => save_tour(edit state, "show.json"))
+  Disk.restart(Sim.below(9))
+  held = Fs.files.get("show.json") else panic("the file is gone")
+  expect held == tour_text(changed).bytes or (held == before.bytes and not state.is_saved)
 }

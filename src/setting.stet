@@ -1,4 +1,5 @@
 // Which sky is on the dome, and how the presenter writes a place and a time.
+import json { Json }
 import time
 import zone { LocalTime, Zone }
 import ./geometry { Angles, Matrix }
@@ -13,6 +14,8 @@ pub type ShowTime = Moment where earliest <= it <= latest, "must be in the years
 
 // `front` is the compass direction that's at the front of the dome.
 pub data Setting { place: Place, time: ShowTime, front: Bearing }
+
+pub Setting is Json
 
 // Turns a position in the catalog into a point of the dome.
 pub fn Setting.to_room(self, dome: Dome) -> Matrix {

@@ -18,6 +18,8 @@ import ./tour { Stop }
 // The fields after `dialog` belong to the dialog that's open.
 pub type Screen {
   pub readonly app: App,
+  // This replaces the hints for as long as it isn't empty.
+  pub warning: Text = "",
   dialog: Dialog? = none,
   typed: Text = "",
   mistake: Text = "",
@@ -70,6 +72,7 @@ fn Screen.status_line(self) {
 }
 
 fn Screen.hint_line(self) {
+  if not @warning.is_empty() { return ui.label(@warning, style: palette.style(:warning)) }
   stops = @app.tour.stops.size
   progress = if @app.tour.current is some(at) { "{at + 1}/{stops}" } else { "({stops})" }
   ui.label("{hints}  o tour {progress}", style: palette.style(:muted))
