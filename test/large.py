@@ -1,0 +1,75 @@
+#!/usr/bin/env python3
+"""Runs the built program on a full star catalog and a very large theater, and times its keys."""
+import fcntl, json, math, os, pty, random, select, struct, subprocess, termios, time
+
+STARS, SEATS, OBSTRUCTIONS = 120_000, 1_000, 50
+random.seed(1)
+
+with open("stars.csv", "w") as stars:
+    stars.write("id,name,ra,dec,mag\n")
+    for i in range(STARS):
+        ra, dec = random.uniform(0, 24), math.degrees(math.asin(random.uniform(-1, 1)))
+        stars.write(f"s{i},Star{i}x,{ra:.5f},{dec:.4f},{2 * math.log10(i + 1) - 0.5:.2f}\n")
+
+with open("lines.csv", "w") as lines:
+    lines.write("constellation,stars\n")
+    for i in range(88):
+        lines.write(f"Figure{i}x,{' '.join(f's{i * 12 + k}' for k in range(12))}\n")
+
+with open("seats.csv", "w") as seats:
+    seats.write("seat,x,y,z\n")
+    for i in range(SEATS):
+        seats.write(f"R{i // 40}-{i % 40},{(i % 40 - 19.5) * 0.6:.2f},{11 - i // 40 * 0.9:.2f},-3\n")
+
+posts = [
+    {"name": f"post {i}", "x": random.uniform(-12, 12), "y": random.uniform(-12, 12), "z": -2,
+     "shape": {"type": "cylinder", "radius": 0.1, "height": 3}}
+    for i in range(OBSTRUCTIONS)
+]
+with open("dome.json", "w") as dome:
+    json.dump({"radius": 20, "tilt": 15, "place": {"latitude": 40, "longitude": -74},
+               "neck": {"turn": 50, "up": 40, "down": 20}, "obstructions": posts}, dome)
+
+terminal, child_end = pty.openpty()
+fcntl.ioctl(child_end, termios.TIOCSWINSZ, struct.pack("HHHH", 60, 200, 0, 0))
+files = "--stars stars.csv --lines lines.csv --dome dome.json --seats seats.csv --tour show.json"
+child = subprocess.Popen(
+    [os.environ["PROGRAM"], *files.split(), "--time", "2027-01-07 21:00"],
+    stdin=child_end, stdout=child_end, env={**os.environ, "TZ": "UTC", "TERM": "xterm-256color"})
+
+
+def press(keys, wanted):
+    """Types the keys and then Ctrl-L, which redraws everything, and waits for the text."""
+    start, seen = time.monotonic(), b""
+    os.write(terminal, keys.encode() + b"\x0c" if keys else b"")
+    while wanted.encode() not in seen:
+        assert select.select([terminal], [], [], 30)[0], f"no {wanted!r} after {keys!r}"
+        seen += os.read(terminal, 1 << 16)
+    print(f"{time.monotonic() - start:6.2f} s  {keys!r}")
+
+
+try:
+    press("", "quit")
+    press("/", "Figure0x")
+    press("s", "Star0x")
+    press("tar119999x\r", "1000")
+    press("m+++++++", "field 2°")
+    press(">", "22:00")
+    press("v", "from R0-0")
+    press("/figure3x\rm", "2/2")
+    press("-------", "field 90°")
+    press("s", "from R1-0")
+    press("o", "Enter go there")
+    os.write(terminal, b"\rq")
+    deadline = time.monotonic() + 30
+    while child.poll() is None:
+        assert time.monotonic() < deadline, "it didn't quit"
+        if select.select([terminal], [], [], 0.1)[0]:
+            os.read(terminal, 1 << 16)
+finally:
+    child.kill()
+
+assert child.returncode == 0
+with open("show.json") as saved:
+    objects = [stop["object"] for stop in json.load(saved)["stops"]]
+assert objects == [{"star": "s119999"}, {"constellation": "Figure3x"}], objects
