@@ -86,8 +86,9 @@ fn Sheet.is_taken(self, column: Int, row: Int) -> Bool {
   @index(column, row) is some(index) and @cells[index].is_taken
 }
 
-// Counts the cells with dots in a run of cells, or returns none if the run isn't free.
+// Counts the cells with dots in a run of cells, or returns none if the run is empty or isn't free.
 fn Sheet.dots_under(self, column: Int, row: Int, width: Size) -> Int? {
+  if width == 0 { return none }
   var count = 0
   for x in column..column + width {
     cell = @cells[try @index(x, row)]

@@ -51,3 +51,9 @@ test "a label covers no more of a line than it's allowed to" {
   expect sheet.label(5, 1, "Sirius", :star_name, 1)
   expect rows_of(sheet).join("").contains("Sirius")
 }
+
+test "a name that takes no room is left out" {
+  var sheet = blank()
+  expect not sheet.mark(-40, -40, "", :text) and not sheet.label(99, 99, "\u{200e}", :text, 0)
+  expect rows_of(sheet).join("") == ""
+}
