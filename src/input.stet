@@ -11,13 +11,22 @@ pub fn mistake_at(line: Int, message: Str) -> Mistake {
 }
 
 // Returns each row of a CSV file with the line that it's on. `optional` names the columns that the
-// file may leave out.
-pub fn rows<T: csv.Csv + Owned>(text: Str, optional: [Str] = []) -> List<(Int, T)> {
+// file may leave out. Columns that T doesn't have are ignored, unless `is_strict` refuses them.
+pub fn rows<T: csv.Csv + Owned>(
+  text: Str,
+  optional: [Str] = [],
+  is_strict: Bool = false,
+) -> List<(Int, T)> {
   options = csv.RecordOptions { allow_missing: optional, trim_cells: true }
   var found = List<(Int, T)>()
   {
     var reader = csv.named_reader(text, ',')
     reader.rename_columns(name => name.trim().lower_ascii())
+    known = csv.column_names<T>()
+    if is_strict and reader.names.first_where(name => not known.has(name)) is some(name) {
+      fail Mistake { message: "the column \"{name}\" isn't one of {known.join(", ")}" }
+    }
+
     while reader.next() {
       // A spreadsheet saves a blank row as commas.
       if reader.row.all(cell => cell.is_blank()) { continue }
@@ -25,6 +34,7 @@ pub fn rows<T: csv.Csv + Owned>(text: Str, optional: [Str] = []) -> List<(Int, T
     }
   } catch e {
     fail match e {
+      Mistake(mistake) => mistake
       csv.ParseError(problem) => Mistake { message: "{problem}" }
       csv.RecordError(problem) => Mistake { message: "{problem}" }
     }

@@ -51,9 +51,10 @@ pub fn Dome.read(text: Str) -> Dome {
   json.decode_strict<Dome>(text) catch e { fail Mistake { message: "{e}" } }
 }
 
+// So are unknown columns, since a misspelled "recline" would sit everyone upright.
 pub fn Theater.read(take dome: Dome, seat_list: Str) -> Theater {
   var seats = List<Seat>(), names = Set<Text>()
-  for (line, row) in input.rows<SeatRow>(seat_list, ["facing", "recline"]) {
+  for (line, row) in input.rows<SeatRow>(seat_list, ["facing", "recline"], is_strict: true) {
     eye = vector(row.x, row.y, row.z)
     if not names.add(unicode.name_key(row.seat)) {
       fail mistake_at(line, "seat {row.seat} is listed twice")

@@ -68,3 +68,9 @@ test "a line of sight meets the dome where it's aimed, and misses it below the r
     expect found is some(met) and angle_between(met, point) < 1e-9
   }
 }
+
+test "a misspelled column isn't taken for a missing one" {
+  expect Theater.read(Dome.read(samples.dome), "seat,x,y,z,reclne\nA1,0,0,0,30\n") fails Mistake {
+    message: "the column \"reclne\" isn't one of seat, x, y, z, facing, recline",
+  }
+}
