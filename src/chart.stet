@@ -92,8 +92,8 @@ fn Chart.ink_at(self, point: Vector, ink: Ink) -> Ink {
   if point.dot(@pole) >= 0.0 { ink } else { :sunken }
 }
 
-fn Chart.on_horizon(self, azimuth: F64, altitude: F64 = 0.0) -> Vector {
-  @app.theater.dome.from_horizon(@app.setting.front).apply(direction(azimuth, altitude))
+fn Chart.on_horizon(self, azimuth: F64) -> Vector {
+  @app.theater.dome.from_horizon(@app.setting.front).apply(direction(azimuth, 0.0))
 }
 
 fn Chart.draw_arc(edit self, from: Vector, to: Vector, ink: Ink) {
@@ -164,10 +164,10 @@ fn Chart.draw_stars(edit self) -> List<(Size, Int, Int)> {
     if star.magnitude > @detail.stars { break }
     point = @position(index)
     (column, row) = @cell(point) else continue
-    if not @shows(point) { continue }
+    if not @sheet.is_free(column, row) or not @shows(point) { continue }
     (symbol, ink) = star_mark(star.magnitude, @detail.stars)
-    is_drawn = @sheet.mark(column, row, symbol, @ink_at(point, ink))
-    if is_drawn and star.magnitude <= @detail.names and not star.name.is_empty() {
+    _ = @sheet.mark(column, row, symbol, @ink_at(point, ink))
+    if star.magnitude <= @detail.names and not star.name.is_empty() {
       named.push((index, column, row))
     }
   }

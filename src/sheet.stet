@@ -82,6 +82,10 @@ pub fn Sheet.label(
   true
 }
 
+pub fn Sheet.is_free(self, column: Int, row: Int) -> Bool {
+  @index(column, row) is some(index) and not @cells[index].is_taken
+}
+
 fn Sheet.is_taken(self, column: Int, row: Int) -> Bool {
   @index(column, row) is some(index) and @cells[index].is_taken
 }
