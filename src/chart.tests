@@ -1,3 +1,4 @@
+import ./camera { Camera, Way }
 import ./catalog { Catalog }
 import ./helpers { app_with, sample_app }
 import ./search
@@ -91,5 +92,71 @@ test "the backdrop behind a star agrees with the verdict on it" (pick: u16, seat
     some(:blocked(_)) => expect behind == :solid
     some(:below_horizon) => {}  // It isn't on the dome, so anything may be in that direction.
     some(:too_far_round | :too_high | :too_low) => expect behind == :sky
+  }
+}
+
+// A sky with one constellation, a cross of faint stars around this direction of the sample's sky.
+fn app_with_cross(azimuth: F64, altitude: F64) -> App {
+  app = sample_app()
+  center = app.theater.dome.from_horizon(180.0).apply(direction(azimuth, altitude))
+  aim = Camera.toward(center, app.theater.dome.pole())
+  var stars = "id,ra,dec,mag\n"
+  for way in Way.all {
+    position = app.to_room().transpose().apply(aim.panned(way, 6.0, geometry.z_axis).forward)
+    ra = position.y.atan2(position.x).to_degrees().floor_mod(360.0) / 15.0
+    stars.add("{way.name},{ra},{position.z.asin().to_degrees()},20\n")
+  }
+
+  var catalog = Catalog.read(stars)
+  catalog.read_lines("constellation,stars\nCross,left right\nCross,up down\n")
+  app_with(catalog)
+}
+
+// Returns the size of each group of touching cells, leaving out blanks and names.
+fn piece_sizes(chart: Str) -> List<Int> {
+  var cells = Set<(Int, Int)>(), sizes = List<Int>()
+  for row, line in chart.lines() {
+    for column, char in line.char_list() {
+      if char is not (' ' | 'A'..='Z' | 'a'..='z') { _ = cells.add((column, row)) }
+    }
+  }
+
+  while cells.keys().first() is some(start) {
+    var waiting: List<(Int, Int)> = [start], size = 0
+    while waiting.pop() is some((x, y)) {
+      if not cells.swap_remove((x, y)) { continue }
+      size += 1
+      for i in 0..9 { waiting.push((x + i % 3 - 1, y + i / 3 - 1)) }
+    }
+
+    sizes.push(size)
+  }
+
+  sizes
+}
+
+test "on the screen, a constellation at the top or on the seam is whole after every pan" {
+  (azimuth, altitude) = each((0.0, 90.0), (0.0, 45.0), (180.0, 45.0))
+  var app = app_with_cross(azimuth, altitude)
+  app.choose(:constellation(0))
+  for _ in 0..2 { app.zoom_in() }
+
+  steps: List<Way> = [
+    :up,
+    :up,
+    :left,
+    :left,
+    :down,
+    :down,
+    :down,
+    :right,
+    :right,
+    :right,
+    :up,
+    :left,
+  ]
+  for way in steps {
+    app.pan(way)
+    expect piece_sizes(drawn(app)) is [size] and size > 30
   }
 }
