@@ -18,3 +18,26 @@
 5. Searching for an object puts it in the middle of the chart.
 6. Zooming in never takes a star in view away, and fainter stars and names come in as it goes on.
 7. A mistake in a file is reported. No seat, star or obstruction is silently left out.
+
+## Other rules
+- Times are on the computer's clocks, whichever place is chosen, unless one is typed with an offset
+  such as `+11:00`. A time that the clocks repeat means the first. Years run from 1 to 9998.
+- Precession is allowed for. Refraction and the stars' own motions aren't.
+- A constellation is judged by its stars and not its lines. Its category is that of the visible star
+  nearest to its middle.
+- Only the listed obstructions block a view. Other people's heads don't, and nor does anything block
+  the projector's own light.
+- A seat's eyes have to be inside the dome or straight below its opening, 10 cm clear of its edge.
+- Unknown columns are ignored in the stars and the lines. They're refused in the seats, as unknown
+  fields are in the dome and the tour. A refused file or option exits with 2.
+- `--stars` without `--lines` has no constellations. `--dome` and `--seats` go together.
+- What's below the horizon is drawn in gray, except at the widest zoom and from a seat.
+- A chart under 30 rows tall has the stars and names of the next wider zoom. The closest has them all.
+- Two stars in one cell show as the brighter, and the chosen object's mark covers either. A name with
+  no room is left out, and a star's name may cover up to three cells of a line.
+- Panning over the top carries straight on, so the far side is upside down until `u` is pressed.
+- A search zooms in to 90° if the field is wider. The object stays centered as the sky moves, until
+  the next pan.
+- Where seats share a cell of the plan, it shows the one that's worst off, and the plan says so.
+- Each stop of a tour keeps its own place, time and front. If the tour can't be saved, the screen
+  says so, and it's printed at the end with exit code 1. Two runs on one tour file don't merge.
