@@ -189,7 +189,7 @@ fn stop_row(app: App, stop: Stop) -> Text {
   title = tui.truncate(stop.object.title(app.catalog.value), 14)
   padding = " ".repeat(15 - tui.display_width(title))
   counts = Category.all.map(category => "{audience.count(sights, category).seats}".pad_start(9))
-  comfortable = "{sights.count(sight => sight.is_comfortable())}".pad_start(12)
+  comfortable = "{audience.total(sights).comfortable}".pad_start(12)
   "{title}{padding}{app.clocks.format("%H:%M", stop.setting.time)}{counts.join("")}{comfortable}"
 }
 

@@ -19,14 +19,16 @@ pub fn any_direction(edit rng: random.Rng) -> Vector {
 pub fn sample_theater() -> Theater { Theater.read(Dome.read(samples.dome), samples.seats) }
 
 // The sample sky and theater, at 21:00 UTC on 7 January 2027.
-pub fn sample_app() -> App {
+pub fn sample_app() -> App { app_with(sample_catalog()) }
+
+pub fn sample_catalog() -> Catalog {
   var catalog = Catalog.read(samples.stars)
   catalog.read_lines(samples.lines)
-  app_with(catalog)
+  catalog
 }
 
-pub fn app_with(catalog: Catalog) -> App {
-  theater = sample_theater()
+pub fn app_with(catalog: Catalog, dome: Dome = Dome.read(samples.dome)) -> App {
+  theater = Theater.read(dome, samples.seats)
   time = Moment.from_seconds(1_799_355_600)
   App(catalog, theater, zone.Zone.new_utc(), Setting {
     place: theater.dome.place,

@@ -57,8 +57,8 @@ fn draw_counts(edit frame: Frame, sights: [Sight]) {
     }
   }
 
-  comfortable = sights.count(sight => sight.is_comfortable())
-  put_line(edit frame, 7, count_line("  all", "{sights.size}", "{comfortable}"), :heading)
+  total = audience.total(sights)
+  put_line(edit frame, 7, count_line("  all", "{total.seats}", "{total.comfortable}"), :heading)
 }
 
 fn draw_seat(edit frame: Frame, app: App, sight: Sight?) {
@@ -94,6 +94,8 @@ pub fn category_text(sight: Sight) -> Text {
 
 // Says that a seat is comfortable, or why it isn't.
 pub fn verdict(sight: Sight, dome: Dome) -> Text {
+  claim (result == "comfortable") == sight.is_comfortable()
+
   partly = if sight.category == :hidden { "" } else { "partly " }
   match sight.trouble else return "comfortable" {
     :below_horizon => "{partly}below the horizon"

@@ -1,5 +1,8 @@
 // A Session runs the view with no terminal.
-import ./helpers { sample_app }
+import ./helpers { app_with, sample_app, sample_catalog }
+import ./samples
+import ./sightline { Sight }
+import ./theater { Dome, Neck }
 
 const up = "\x1b[A"
 const escape = "\x1b"
@@ -94,6 +97,90 @@ test "the counts on the screen add up, and match the marks on the plan" (pick: u
     symbols => symbols.sum(symbol => plan.count(symbol))
   )
   expect counts_on(shown) == marks and marks.sum() == 92
+}
+
+// With this much freedom, some seats are comfortable with an object overhead or behind.
+fn supple_app() -> App {
+  neck = Neck { turn: 140.0, up: 55.0, down: 30.0 }
+  app_with(sample_catalog(), Dome { ..Dome.read(samples.dome), neck })
+}
+
+// The marks that README.md gives.
+fn mark_for(sight: Sight) -> Char {
+  (solid, hollow): (Char, Char) = match sight.category {
+    :ahead => ('▲', '△')
+    :overhead => ('●', '○')
+    :behind => ('▼', '▽')
+    :hidden => ('×', '×')
+  }
+
+  if sight.trouble is none { solid } else { hollow }
+}
+
+fn numbers_in(line: Str) -> List<Int> { line.words().filter_map(word => word.to_int()) }
+
+// Checks every number and mark that says how the audience sees the object, and returns the marks.
+fn check_verdicts_shown(app: App) -> List<Char> {
+  marks = app.sights().map(sight => mark_for(sight))
+  (seats, comfortable) = (
+    ["▲△", "●○", "▼▽", "×"].map(pair => marks.count(mark => pair.char_list().has(mark))),
+    ["▲", "●", "▼", ""].map(solid => marks.count(mark => "{mark}" == solid)),
+  )
+
+  var screen = Screen(app)
+  rows = type_keys(edit screen, "", (80, 24)).lines().map(line => {
+    line.char_list()[min(47, line.char_count())..].map(char => "{char}").join("")
+  })
+
+  for i in 0..4 { expect numbers_in(rows[4 + i]) == [seats[i], comfortable[i]] }
+  expect numbers_in(rows[8]) == [92, comfortable.sum()]
+
+  // The sample lists its seats in the order that the plan is read in.
+  expect rows[14..23].join("").replace(" ", "").char_list() == marks
+  expect rows[10].contains("Seat {app.theater.seats[app.seat].name}  {marks[app.seat]}")
+  expect (rows[11].trim() == "comfortable") == (app.sights()[app.seat].trouble is none)
+
+  toured = type_keys(edit screen, "mo", (80, 24)).cut_text("hidden comfortable").1
+  expect numbers_in((toured else "").lines()[1]).last_items(5) == seats + [comfortable.sum()]
+  marks
+}
+
+test "each number and mark is the seats' own verdict" (pick: u16, hours: u8, seat: u8) {
+  var app = if each(false, true) { supple_app() } else { sample_app() }
+  everything = search.find(app.catalog.value, "")
+  app.choose(everything[pick % everything.size])
+  app.move_time(1h * Int(hours))
+  app.choose_seat(seat % 92)
+  _ = check_verdicts_shown(app)
+}
+
+test "that goes for all seven marks" {
+  var app = supple_app(), seen = Set<Char>()
+  for name in ["Orion", "Rigel", "Capella", "Polaris", "Regulus", "Deneb"] {
+    app.choose(search.find(app.catalog.value, name)[0])
+    seen.extend(check_verdicts_shown(app))
+  }
+
+  expect seen.size == 7
+}
+
+test "a word narrows the list to just the seats that it's true of" {
+  var screen = Screen(supple_app())
+  word = each("comfortable", "ahead", "overhead", "behind", "hidden")
+  _ = type_keys(edit screen, "/{each("rigel", "capella", "polaris")}\rg{word}")
+  var wanted = List<Size>()
+  for i, sight in screen.app.sights() {
+    if sight.category.name == word or (word == "comfortable" and sight.trouble is none) {
+      wanted.push(i)
+    }
+  }
+
+  expect screen.seat_rows.value.map(row => row.seat) == wanted
+  for row in screen.seat_rows.value {
+    sight = screen.app.sights()[row.seat]
+    expect row.summary.starts_with("{mark_for(sight)} {sight.category.name}")
+    expect row.summary.ends_with(" comfortable") == (sight.trouble is none)
+  }
 }
 
 test "a star that's down is hidden from every seat" {
