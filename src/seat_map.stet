@@ -16,6 +16,12 @@ pub table symbol(category: Category, is_comfortable: Bool) -> Str {
   :hidden   | _     => "×"
 }
 
+pub proof fn only_comfort_is_solid(category: Category, is_comfortable: Bool) {
+  spec mark = symbol(category, is_comfortable)
+  claim (mark == "▲" or mark == "●" or mark == "▼") == (is_comfortable and category != :hidden)
+  claim (ink(category, is_comfortable) == :comfortable) == (is_comfortable and category != :hidden)
+}
+
 pub table ink(category: Category, is_comfortable: Bool) -> Ink {
   :hidden   | _     => :warning
   _         | true  => :comfortable
@@ -26,6 +32,28 @@ pub table ink(category: Category, is_comfortable: Bool) -> Ink {
 
 // A cell for several seats shows the one that's worst off.
 fn badness(sight: Sight) -> (Bool, Int) { (not sight.is_comfortable(), Int(sight.category)) }
+
+// Given each seat's cell, returns the seat that each of those cells shows.
+fn seats_shown(cells: [(Int, Int)], sights: [Sight]) -> Map<(Int, Int), Size> {
+  require sights.is_empty() or sights.size == cells.size
+
+  // No seat is left off the plan, and a cell shows a seat that's in it.
+  claim every cell in cells { result.has(cell) }
+  claim every cell, seat in result { seat < cells.size and cells[seat] == cell }
+
+  // A comfortable mark never stands for a seat that has trouble.
+  claim every i, sight in sights {
+    if sights[result[cells[i]]].is_comfortable() { sight.is_comfortable() }
+  }
+
+  var shown = Map<(Int, Int), Size>()
+  for i, cell in cells {
+    edit worst = shown.get_or_insert(cell, i)
+    if not sights.is_empty() and badness(sights[i]) > badness(sights[worst]) { worst = i }
+  }
+
+  shown
+}
 
 // Gives each value a cell from 0 to `cells` - 1, keeping their order. Values on a regular grid are
 // kept evenly spaced if they fit, up to `max_step` cells apart.
@@ -55,13 +83,8 @@ pub fn draw(edit frame: Frame, seats: [Seat], sights: [Sight], chosen: Size) -> 
   columns = spread(seats.map(seat => seat.eye.x), frame.columns, 2)
   centered = spread(seats.map(seat => -seat.eye.y), frame.rows, 1)
   top = centered.min() else return true
-  rows = centered.map(row => row - top)
-  var shown = Map<(Int, Int), Size>()
-  for i in 0..seats.size {
-    edit worst = shown.get_or_insert((columns[i], rows[i]), i)
-    if not sights.is_empty() and badness(sights[i]) > badness(sights[worst]) { worst = i }
-  }
-
+  cells = List.filled_by(seats.size, i => (columns[i], centered[i] - top))
+  shown = seats_shown(cells, sights)
   for (column, row), i in shown {
     (mark, color): (Str, Ink) = match sights.get(i) {
       some(sight) => (
@@ -71,7 +94,7 @@ pub fn draw(edit frame: Frame, seats: [Seat], sights: [Sight], chosen: Size) -> 
       none => ("·", :text)
     }
 
-    is_chosen = (column, row) == (columns[chosen], rows[chosen])
+    is_chosen = (column, row) == cells[chosen]
     frame.put(column, row, mark, Style { ..palette.style(color), reverse: is_chosen })
   }
 

@@ -30,6 +30,27 @@ test "a shared cell shows the seat that's worst off" {
   expect frame.text().trim_end() == "× ▽"
 }
 
+test "a shared cell is solid only if all of its seats are comfortable, in any order" {
+  pair = [mixed[0], mixed[each(1..4)]]
+  var frame = Frame.new((1, 1))
+  _ = draw(
+    edit frame,
+    four[..2],
+    if each(false, true) { pair.reversed() } else { copy pair[..] },
+    0,
+  )
+  expect frame.text().trim_end() == symbol(pair[1].category, false)
+}
+
+test "just the comfortable seats are green, and just the chosen one is highlighted" {
+  var frame = Frame.new((3, 2))
+  chosen = each(0..4)
+  _ = draw(edit frame, four, mixed, chosen)
+  marks = frame.runs().flat_map(row => row.filter(run => not run.text.is_blank()))
+  expect marks.map(run => run.style.color == Ink.comfortable.color) == [true, false, false, false]
+  expect marks.map(run => run.style.reverse) == List.filled_by(4, i => i == chosen)
+}
+
 test "each of the sample's seats has a cell in a small terminal" {
   var frame = Frame.new((30, 8))
   expect draw(edit frame, sample_theater().seats, [], 0) and frame.text().count("·") == 92
