@@ -11,10 +11,21 @@ pub data Star { id: Text, name: Text, position: Vector, magnitude: F64 }
 // are nearest to `center`.
 pub data Constellation { name: Text, lines: List<(Size, Size)>, stars: List<Size>, center: Vector }
 
-// The brightest stars come first.
 pub type Catalog {
   pub readonly stars: List<Star>,
   pub readonly constellations: List<Constellation>,
+}
+  // The brightest stars come first, so the chart can stop at the first that's too faint.
+  claim every i in 1..@stars.size { @stars[i - 1].magnitude <= @stars[i].magnitude }
+  claim every figure in @constellations { figure.is_whole(@stars.size) }
+
+// The stars that a constellation is judged by are exactly the ends of the lines that are drawn.
+pub spec fn Constellation.is_whole(self, star_count: Int) -> Bool {
+  @stars.size > 0
+    and every line in @lines { @stars.has(line.0) and @stars.has(line.1) }
+    and every star in @stars {
+      star < star_count and any line in @lines { line.0 == star or line.1 == star }
+    }
 }
 
 type Hours = F64 where 0.0 <= it <= 24.0, "must be in hours, from 0 to 24"
@@ -64,9 +75,25 @@ pub fn Catalog.read_lines(edit self, text: Str) {
 }
 
 fn Catalog.constellation(self, name: Str, lines: [(Size, Size)]) -> Constellation {
+  require lines.size > 0
+
+  claim result.lines == lines and result.is_whole(@stars.size)
+
   var members = Set<Size>(), sum = Vector.zero()
-  for (from, to) in lines { members.extend([from, to]) }
-  for index in members { sum += @stars[index].position }
+  for at, line in lines {
+    invariant every done in lines[..at] { members.has(done.0) and members.has(done.1) }
+    invariant every star in members {
+      any done in lines { done.0 == star or done.1 == star }
+    }
+
+    members.extend([line.0, line.1])
+  }
+
+  for index in members {
+    invariant every star in members { _rest.has(star) or star < @stars.size }
+
+    sum += @stars[index].position
+  }
 
   // A figure that rings the whole sky has no middle, so one of its stars stands in.
   center = sum.normalize() else @stars[lines[0].0].position

@@ -32,6 +32,32 @@ test "rows with one name make one constellation" {
   expect catalog.constellations[0].stars[0] == 1
 }
 
+type Figure = kite | bar
+type Id = a | b | c
+data Stroke { figure: Figure, first: Id, second: Id, rest: List<Id> }
+
+test "every step of every stroke is a line of its own constellation" (strokes: List<Stroke>) {
+  var text = "constellation,stars\n", wanted = Map<Text, List<Text>>()
+  for stroke in strokes {
+    var ids: List<Text> = [stroke.first.name, stroke.second.name]
+    for id in stroke.rest { ids.push(id.name) }
+    text.add("{stroke.figure.name},{ids.join(" ")}\n")
+    for i in 1..ids.size {
+      wanted.get_or_insert(stroke.figure.name, []).push(ids[i - 1] + ids[i])
+    }
+  }
+
+  var catalog = Catalog.read(three_stars)
+  catalog.read_lines(text)
+  expect wanted == Map.of(
+    catalog.constellations,
+    figure => (
+      figure.name,
+      figure.lines.map(((from, to)) => catalog.stars[from].id + catalog.stars[to].id),
+    ),
+  )
+}
+
 test "a constellation across 0 hours has its center there" {
   var catalog = Catalog.read(header + "a,,23,0,1\nb,,1,0,1\n")
   catalog.read_lines("constellation,stars\nSeam,a b\n")
