@@ -7,9 +7,9 @@ import ./geometry { Angles, Matrix, Vector, angles_of, direction, z_axis }
 import ./search { Object }
 import ./seat_map
 import ./setting { Setting, ShowTime }
-import ./sightline { Sight }
+import ./sightline { Sight, is_easy_to_see, is_in_sight }
 import ./sky { Place }
-import ./theater { Theater }
+import ./theater { Dome, Seat, Theater }
 import ./tour { Stop, Tour }
 
 // The state is copied for each key, so what's large is frozen. The camera is in room coordinates.
@@ -93,10 +93,46 @@ pub fn App.object_center(self) -> Vector? { @to_room().apply((try @object).cente
 
 // How each seat sees the object, or nothing if none is chosen. It's never stored, so never stale.
 pub fn App.sights(self) -> List<Sight> {
+  claim match @object {
+    some(object) => identical(result, @sights_at(Stop { object, setting: @setting }))
+    none => result.is_empty()
+  }
+
   @sights_at(Stop { object: @object else return [], setting: @setting })
 }
 
+// Whether every star of a stop's object is unobstructed and within the neck angles, where the
+// stop's own place, time and front put it.
+spec fn is_comfortable_at(catalog: Catalog, dome: Dome, seat: Seat, stop: Stop) -> Bool {
+  every i, star in catalog.stars {
+    if stop.object.has_star(catalog, i) {
+      is_easy_to_see(dome, seat, stop.setting.to_room(dome).apply(star.position))
+    }
+  }
+}
+
+spec fn is_hidden_at(catalog: Catalog, dome: Dome, seat: Seat, stop: Stop) -> Bool {
+  every i, star in catalog.stars {
+    if stop.object.has_star(catalog, i) {
+      not is_in_sight(dome, seat.eye, stop.setting.to_room(dome).apply(star.position))
+    }
+  }
+}
+
 pub fn App.sights_at(self, stop: Stop) -> List<Sight> {
+  claim result.size == @theater.seats.size
+  claim every i, seat in @theater.seats {
+    result[i].is_comfortable() == is_comfortable_at(@catalog.value, @theater.dome, seat, stop)
+  }
+
+  claim every i, seat in @theater.seats {
+    (result[i].category == :hidden) == is_hidden_at(@catalog.value, @theater.dome, seat, stop)
+  }
+
+  // The number that the presenter acts on is the number of seats that are really comfortable.
+  claim audience.total(result).comfortable
+    == @theater.seats.count(seat => is_comfortable_at(@catalog.value, @theater.dome, seat, stop))
+
   to_room = stop.setting.to_room(@theater.dome)
   points = stop.object.positions(@catalog.value).map(position => to_room.apply(position))
   audience.survey(@theater.value, points)
@@ -156,10 +192,17 @@ pub fn App.turn_sky(edit self, degrees: F64) {
 
 // Adds the object to the tour, in the sky as it is now.
 pub fn App.add_stop(edit self) {
+  claim if @object is some(object) { @tour.stops.last() == Stop { object, setting: @setting } }
+
   @tour.add(Stop { object: @object else return, setting: @setting })
 }
 
 pub fn App.visit_stop(edit self, at: Int) {
+  // So the panel then gives the same verdicts as the stop's row in the tour.
+  claim if (old @tour).stops.get(at) is some(stop) {
+    @object == stop.object and identical(@setting, stop.setting)
+  }
+
   stop = @tour.visit(at) else return
   @setting = stop.setting
   @choose(stop.object)

@@ -31,8 +31,29 @@ pub fn Object.center(self, catalog: Catalog) -> Vector {
   }
 }
 
+// Whether the star at this position in the catalog is the object, or is on one of its lines.
+pub spec fn Object.has_star(self, catalog: Catalog, star: Int) -> Bool {
+  match self {
+    :star(i) => star == i
+    :constellation(i) => i < catalog.constellations.size
+      and any line in catalog.constellations[i].lines { line.0 == star or line.1 == star }
+  }
+}
+
 // The positions of its stars, from its middle outward.
 pub fn Object.positions(self, catalog: Catalog) -> List<Vector> {
+  // None of its stars is left out, and no other is put in.
+  claim result.size > 0
+  claim every i, star in catalog.stars {
+    if @has_star(catalog, i) {
+      any position in result { identical(position, star.position) }
+    }
+  }
+
+  claim every position in result {
+    any i, star in catalog.stars { @has_star(catalog, i) and identical(position, star.position) }
+  }
+
   match self {
     :star(i) => [catalog.stars[i].position]
     :constellation(i) => catalog.constellations[i].stars.map(star => catalog.stars[star].position)

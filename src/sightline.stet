@@ -21,13 +21,18 @@ pub fn line_of_sight(dome: Dome, eye: Vector, point: Vector) -> Vector { point *
 
 pub fn head_angles(seat: Seat, line: Vector) -> Angles { angles_of(seat.from_room(line)) }
 
-spec fn is_in_sight(dome: Dome, eye: Vector, point: Vector) -> Bool {
+pub spec fn is_in_sight(dome: Dome, eye: Vector, point: Vector) -> Bool {
   point.dot(dome.pole()) >= 0.0
     and every thing in dome.obstructions { not thing.blocks(eye, point * dome.radius) }
 }
 
 spec fn is_within(neck: Neck, head: Angles) -> Bool {
   head.bearing.abs() <= neck.turn and -neck.down <= head.elevation <= neck.up
+}
+
+pub spec fn is_easy_to_see(dome: Dome, seat: Seat, point: Vector) -> Bool {
+  is_in_sight(dome, seat.eye, point)
+    and is_within(dome.neck, head_angles(seat, line_of_sight(dome, seat.eye, point)))
 }
 
 // Returns what keeps a point from an eye, or none if it can be seen.
@@ -61,10 +66,7 @@ pub fn sight(dome: Dome, seat: Seat, points: [Vector]) -> Sight {
   require points.size > 0
 
   // It's comfortable exactly when all of it is unobstructed and within the neck angles.
-  claim result.is_comfortable() == every point in points {
-    is_in_sight(dome, seat.eye, point)
-      and is_within(dome.neck, head_angles(seat, line_of_sight(dome, seat.eye, point)))
-  }
+  claim result.is_comfortable() == every point in points { is_easy_to_see(dome, seat, point) }
 
   // It's hidden exactly when none of it can be seen.
   claim (result.category == :hidden)
