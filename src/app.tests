@@ -1,0 +1,169 @@
+import random
+import ./geometry { angle_between, cos, sin, vector }
+import ./helpers { any_direction, between }
+import ./obstruction { Obstruction, Sphere }
+import ./sightline { Category, Trouble }
+import ./theater { Neck }
+
+// A plain version of the whole way from a row of the star list to a verdict. It uses an almanac's
+// trigonometry and none of the program's matrices, and is good to 0.01° within 30 years of 2000.
+const plain_error = 0.01
+const j2000 = Moment.from_seconds(946_728_000)
+
+fn asin(x: F64) -> F64 { x.clamp(-1.0, 1.0).asin().to_degrees() }
+fn atan2(y: F64, x: F64) -> F64 { y.atan2(x).to_degrees() }
+
+// Changes between the equator's longitude and latitude and the ecliptic's, by the sign of `tilt`.
+fn tipped(longitude: F64, latitude: F64, tilt: F64) -> (F64, F64) {
+  (y, z) = (sin(longitude) * cos(latitude), sin(latitude))
+  (
+    atan2(y * cos(tilt) + z * sin(tilt), cos(longitude) * cos(latitude)),
+    asin(z * cos(tilt) - y * sin(tilt)),
+  )
+}
+
+fn plain_position(ra_hours: F64, listed_dec: F64, setting: Setting) -> Angles {
+  days = (setting.time - j2000).float_seconds() / 86_400.0
+
+  // Precession slides a star along the ecliptic by 50.29 seconds of arc a year.
+  (along, off) = tipped(ra_hours * 15.0, listed_dec, 23.439)
+  (ra, dec) = tipped(along + days / 365.25 * 50.29 / 3600.0, off, -23.439)
+  hour_angle = (18.697374558 + 24.06570982441908 * days) * 15.0 + setting.place.longitude - ra
+  latitude = setting.place.latitude
+  Angles {
+    bearing: atan2(
+      -cos(dec) * sin(hour_angle),
+      sin(dec) * cos(latitude) - cos(dec) * cos(hour_angle) * sin(latitude),
+    ),
+    elevation: asin(sin(dec) * sin(latitude) + cos(dec) * cos(hour_angle) * cos(latitude)),
+  }
+}
+
+// `star` is a direction in the sky. The dome's one obstruction is a sphere.
+fn plain_verdict(dome: Dome, seat: Seat, front: F64, star: Vector) -> (Category, Trouble?) {
+  if star.z < 0.0 { return (:hidden, :below_horizon) }
+  (across, on) = (star.dot(direction(front + 90.0, 0.0)), star.dot(direction(front, 0.0)))
+  spot = vector(
+    across,
+    on * cos(dome.tilt) + star.z * sin(dome.tilt),
+    star.z * cos(dome.tilt) - on * sin(dome.tilt),
+  ) * dome.radius
+
+  line = (spot - seat.eye).normalize_or_zero()
+  [Obstruction { x, y, z, shape: :sphere(ball), .. }] =
+    dome.obstructions else panic("it's one ball")
+  to_ball = vector(x, y, z) - seat.eye
+  nearest = line * to_ball.dot(line).clamp(0.0, (spot - seat.eye).length())
+  if (to_ball - nearest).length() <= ball.radius { return (:hidden, :blocked(0)) }
+
+  category: Category = if asin(line.z) >= 60.0 {
+    :overhead
+  } else if line.dot(direction(seat.facing, 0.0)) < 0.0 {
+    :behind
+  } else {
+    :ahead
+  }
+
+  turn = atan2(
+    line.dot(direction(seat.facing + 90.0, 0.0)),
+    line.dot(direction(seat.facing, seat.recline)),
+  )
+  lift = asin(line.dot(direction(seat.facing, seat.recline + 90.0)))
+  if turn.abs() > dome.neck.turn { return (category, :too_far_round) }
+  if lift > dome.neck.up { return (category, :too_high) }
+  (category, if lift < -dome.neck.down { :too_low } else { none })
+}
+
+fn any_setting(edit rng: random.Rng) -> Setting {
+  Setting {
+    place: Place {
+      latitude: between(edit rng, -90.0, 90.0),
+      longitude: between(edit rng, -180.0, 180.0),
+    },
+    time: j2000 + 1m * (rng.below(30_000_000) - 15_000_000),
+    front: between(edit rng, -360.0, 360.0),
+  }
+}
+
+fn any_theater(edit rng: random.Rng) -> Theater {
+  radius = between(edit rng, 2.0, 15.0)
+  ball = any_direction(edit rng) * between(edit rng, 0.0, radius)
+  dome = Dome {
+    radius,
+    tilt: between(edit rng, 0.0, 90.0),
+    place: any_setting(edit rng).place,
+    neck: Neck {
+      turn: between(edit rng, 0.0, 180.0),
+      up: between(edit rng, 0.0, 90.0),
+      down: between(edit rng, 0.0, 90.0),
+    },
+    obstructions: [
+      Obstruction {
+        name: "ball",
+        x: ball.x,
+        y: ball.y,
+        z: ball.z,
+        shape: :sphere(Sphere { radius: radius / 5.0 }),
+      },
+    ],
+  }
+
+  var seats = "seat,x,y,z,facing,recline\n"
+  for i in 0..8 {
+    eye = any_direction(edit rng) * between(edit rng, 0.0, radius - 0.11)
+    (facing, recline) = (between(edit rng, -360.0, 360.0), between(edit rng, 0.0, 90.0))
+    seats.add("{i},{eye.x},{eye.y},{eye.z},{facing},{recline}\n")
+  }
+
+  Theater.read(dome, seats)
+}
+
+// Compares the program with the plain version in one theater, and returns the verdicts.
+fn check_against_plain(seed: u32) -> List<(Category, Trouble?)> {
+  var rng = random.new(seed), verdicts = List<(Category, Trouble?)>()
+  theater = any_theater(edit rng)
+  for _ in 0..8 {
+    (ra, dec) = (between(edit rng, 0.0, 24.0), between(edit rng, -90.0, 90.0))
+    catalog = Catalog.read("id,ra,dec,mag\na,{ra},{dec},1\n")
+    stop = Stop { object: :star(0), setting: any_setting(edit rng) }
+    wanted = plain_position(ra, dec, stop.setting)
+
+    // The stop is judged while another sky is on the dome.
+    var app = App(catalog, theater, Zone.new_utc(), any_setting(edit rng))
+    for i, sight in app.sights_at(stop) {
+      // At the very edge of a verdict, either side of it is within the plain version's error.
+      nearby = List.filled_by(27, k => {
+        nudge =
+          vector(F64(k % 3 - 1), F64(k / 3 % 3 - 1), F64(k / 9 - 1)) * plain_error.to_radians()
+        star = direction(wanted.bearing, wanted.elevation) + nudge
+        plain_verdict(theater.dome, theater.seats[i], stop.setting.front, star)
+      })
+
+      expect nearby.has((sight.category, sight.trouble))
+      verdicts.push((sight.category, sight.trouble))
+    }
+
+    app.tour = Tour([stop])
+    app.step_tour(1)
+    shown = app.in_sky(app.object_center() else panic("the stop's object is chosen"))
+    expect angle_between(
+      direction(shown.bearing, shown.elevation),
+      direction(wanted.bearing, wanted.elevation),
+    ) < plain_error
+  }
+
+  verdicts
+}
+
+test "in any theater and sky, positions and verdicts are the plain version's" (seed: u32) {
+  _ = check_against_plain(seed)
+}
+
+test "that goes for every category and every kind of trouble" {
+  var seen = Set<(Category, Trouble?)>()
+  for seed in 0..60 { seen.extend(check_against_plain(u32(seed))) }
+
+  // A seat can be hidden in two ways. In another category, it's comfortable or has one of three
+  // strains.
+  expect seen.size == 2 + 3 * 4
+}
