@@ -34,7 +34,7 @@
 - What's below the horizon is drawn in gray, except at the widest zoom and from a seat.
 - A chart under 30 rows tall has the stars and names of the next wider zoom. The closest has them all.
 - Two stars in one cell show as the brighter, and the chosen object's mark covers either. A name with
-  no room is left out, and a star's name may cover up to three cells of a line.
+  no room is left out, and no name covers more than three cells of a line.
 - Panning over the top carries straight on, so the far side is upside down until `u` is pressed.
 - A search zooms in to 90° if the field is wider. The object stays centered as the sky moves, until
   the next pan.

@@ -4,7 +4,7 @@ import ./app { App }
 import ./camera { Lens, Zoom, cell_middle }
 import ./geometry { Matrix, Vector, direction, vector }
 import ./palette { Backdrop, Ink }
-import ./sheet { Sheet, cell_of }
+import ./sheet { Sheet, cell_of, max_line_covered }
 import ./sightline
 import ./tracing { Projector, part_toward }
 
@@ -147,7 +147,7 @@ fn Chart.mark_object(edit self) -> (Int, Int)? {
 
 fn Chart.name_object(edit self, column: Int, row: Int) {
   title = (@app.object else return).title(@app.catalog.value)
-  _ = @sheet.label(column, row, title, :chosen, max_covered: 3)
+  _ = @sheet.label(column, row, title, :chosen, max_line_covered)
 }
 
 // A star's mark grows as the zoom leaves it further above the limit.
@@ -178,7 +178,7 @@ fn Chart.draw_stars(edit self) -> List<(Size, Int, Int)> {
 // A star in the thick of a figure may have its name over a little of a line, or it would have none.
 fn Chart.name_star(edit self, star: Size, column: Int, row: Int) {
   ink = @ink_at(@position(star), :star_name)
-  _ = @sheet.label(column, row, @app.catalog.stars[star].name, ink, max_covered: 3)
+  _ = @sheet.label(column, row, @app.catalog.stars[star].name, ink, max_line_covered)
 }
 
 // In a wide field, these would crowd out the stars.
@@ -199,6 +199,9 @@ fn Chart.name_obstructions(edit self) {
   for thing in @app.theater.dome.obstructions {
     (column, row) =
       @cell(vector(thing.x, thing.y, thing.z) * (1.0 / @projector.radius)) else continue
-    _ = @sheet.mark(column - tui.display_width(thing.name) / 2, row, thing.name, :text)
+    left = column - tui.display_width(thing.name) / 2
+    for shift in [0, 1, -1, 2, -2] {
+      if @sheet.mark(left, row + shift, thing.name, :text) { break }
+    }
   }
 }

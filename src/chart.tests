@@ -3,6 +3,7 @@ import ./camera { Camera, Spot, Way }
 import ./catalog { Catalog }
 import ./geometry { angle_between, rotate }
 import ./helpers { app_with, between, sample_app }
+import ./obstruction { Cylinder, Obstruction, Shape }
 import ./samples
 import ./search
 import ./sky
@@ -410,4 +411,41 @@ test "a line is gray below the rim, and only there" {
 
   for row in 5..11 { expect inks[row] == [:chosen] }
   for row in 12..18 { expect inks[row] == [:sunken] }
+}
+
+fn cells_of_line(chart: Str) -> Int { chart.char_list().count(char => char is '⠁'..='⣿') }
+
+test "an obstruction's name doesn't rub out a line that passes behind it" {
+  shape: Shape = :cylinder(Cylinder { radius: 0.05, height: 4.0 })
+  altitude = F64(each(20..40))
+  charts = ["", "microphone stand"].map(name => {
+    stand = Obstruction { name, x: -2.0, y: 5.5, z: -0.5, shape }
+    dome = Dome { ..Dome.read(samples.dome), obstructions: [stand] }
+    var app = app_with_stroke([(140.0, altitude), (200.0, altitude)], dome)
+    app.toggle_seat_view()
+    drawn(app)
+  })
+
+  expect charts[1].contains("microphone stand")
+  expect cells_of_line(charts[0]) - cells_of_line(charts[1]) <= 3
+}
+
+test "a star's name covers at most three cells of line, chosen or not" (seed: u32) {
+  var rng = random.new(seed), stars = "", lines = "constellation,stars\nX,"
+  for i in 0..30 {
+    stars.add("{i},,{between(edit rng, 3.5, 6.5)},{between(edit rng, 0.0, 40.0)},20\n")
+    lines.add(" {i}")
+  }
+
+  // It has the same mark in both charts, and its name is in the way of a tangle of lines in one.
+  object: search.Object = :star(each(0, 1))
+  charts = ["\u{200e}", "Zubenelgenubi"].map(name => {
+    var catalog = Catalog.read("id,name,ra,dec,mag\na,{name},5,20,1\n{stars}")
+    catalog.read_lines(lines)
+    var app = app_with(catalog)
+    app.choose(object)
+    drawn(app)
+  })
+
+  expect cells_of_line(charts[0]) - cells_of_line(charts[1]) <= 3
 }

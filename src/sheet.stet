@@ -15,6 +15,9 @@ pub type Sheet {
   writings: List<Writing> = [],
 }
 
+// The most cells of line that one name may cover. With more, a figure would look torn.
+pub const max_line_covered = 3
+
 const braille_bits: [[u8; 2]; 4] = [[0x01, 0x08], [0x02, 0x10], [0x04, 0x20], [0x40, 0x80]]
 
 pub fn Sheet.new(columns: Size, rows: Size, backdrop_at: fn(Int, Int) -> Backdrop) -> Sheet {
@@ -48,9 +51,11 @@ pub fn Sheet.plot(edit self, dot: Dot, ink: Ink) {
   cell.ink = ink
 }
 
-// Puts a symbol in a cell, and returns false if that's taken or off the sheet.
+// Puts a symbol or a word at a cell. Returns false if that's taken or off the sheet, or if it would
+// cover too much of a line.
 pub fn Sheet.mark(edit self, column: Int, row: Int, symbol: Str, ink: Ink) -> Bool {
-  if @dots_under(column, row, tui.display_width(symbol)) is none { return false }
+  covered = @dots_under(column, row, tui.display_width(symbol)) else return false
+  if covered > max_line_covered { return false }
   @write(column, row, symbol, ink)
   true
 }
