@@ -30,6 +30,8 @@
 - A seat's eyes have to be inside the dome or straight below its opening, 10 cm clear of its edge.
 - Unknown columns are ignored in the stars and the lines. They're refused in the seats, as unknown
   fields are in the dome and the tour. A refused file or option exits with 2.
+- A quoted CSV cell that has a line break and as many commas as a row is refused, since two stray
+  quotes may have swallowed a row.
 - `--stars` without `--lines` has no constellations. `--dome` and `--seats` go together.
 - What's below the horizon is drawn in gray, except at the widest zoom and from a seat.
 - A chart under 30 rows tall has the stars and names of the next wider zoom. The closest has them all.

@@ -40,6 +40,7 @@ test "a mistake in the dome is reported" {
   expect problem_with(samples.dome.replace(`"tilt": 20`, `"tilt": 120`)).contains("tilt")
   expect problem_with(samples.dome.replace("0.7", "-0.7")).contains("radius")
   expect problem_with(samples.dome.replace("sphere", "cone")).contains("type")
+  expect problem_with(samples.dome.replace("  ]\n", `  ], "obstructions": []`)).contains("twice")
 }
 
 test "facing south, the front dips by the tilt, and west is on the right" {

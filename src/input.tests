@@ -1,0 +1,45 @@
+data Row is csv.Csv { id: Text, note: Text? }
+
+fn ids_in(text: Str) -> Text {
+  found = rows<Row>(text, ["note"]) catch e { return e.message }
+  found.map(((_, row)) => row.id).join(" ")
+}
+
+test "two ditto marks don't swallow the rows from one to the other" {
+  message = "a quoted cell seems to have run on into the next row"
+  expect ids_in("id,note\na,bright\nb,\"\nc,\"\nd,faint\n") == "line 3: {message}"
+  expect ids_in("id,note\n\"a,\nb\",\n") == "line 2: {message}"
+  expect ids_in("id,\"remark\na,5\"\nb,\n") == "line 1: {message}"
+}
+
+test "a note can have commas, or several lines" {
+  expect ids_in("id,note\na,\"red, double, near\"\nb,\"red\ndouble\"\nc,\n") == "a b c"
+}
+
+test "a column that's needed is asked for, even if there are no rows" {
+  expect ids_in("Orion,a b c\n") == "the first line doesn't name the column \"id\""
+  expect ids_in("name,note\na,\n") == "the first line doesn't name the column \"id\""
+  expect ids_in("id\n") == "" and ids_in("") == ""
+}
+
+table Typed  | text: Str       | is_sound: Bool {
+  nothing    | ""              | true
+  word       | "red"           | true
+  hash       | "# red"         | true
+  quoted     | `"red, double"` | true
+  two_lines  | "\"red\nnear\"" | true
+  ditto      | `"`             | false
+  opened     | `"red`          | false
+  seconds    | `5"`            | false
+  comma      | "red, double"   | false
+  old_return | "red\rnear"     | false
+}
+
+test "whatever is typed in the notes, each row is read or the file is refused" {
+  notes = List.filled_by(3, _ => each(Typed.all))
+  ending = each("\n", "\r\n")
+  var text = "id,x,note,y{ending}"
+  for i, note in notes { text.add("{i},1,{note.text},2{ending}") }
+  found = ids_in(text)
+  expect found == "0 1 2" or (found.contains("line") and notes.any(note => not note.is_sound))
+}
