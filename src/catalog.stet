@@ -35,10 +35,15 @@ type Word = Text where not it.is_empty() and not it.contains(" "), "must be one 
 data StarRow is csv.Csv { id: Word, name: Text?, ra: Hours, dec: sky.Latitude, mag: Magnitude }
 data LineRow is csv.Csv { constellation: input.Name, stars: Text }
 
+fn star_rows(text: Str) -> List<(Int, StarRow)> { input.rows<StarRow>(text, ["name"]) }
+
 // Reads a star list, as a catalog that has no constellations yet.
 pub fn Catalog.read(text: Str) -> Catalog {
+  // Each row becomes a star, or else the file is refused.
+  claim if succeeds and star_rows(text) returns rows { result.stars.size == rows.size }
+
   var stars = List<Star>(), ids = Set<Text>()
-  for (line, row) in input.rows<StarRow>(text, ["name"]) {
+  for (line, row) in star_rows(text) {
     if not ids.add(row.id) { fail mistake_at(line, "the id {row.id} is used twice") }
     position = sky.celestial(row.ra, row.dec)
     stars.push(Star { id: row.id, name: row.name else "", position, magnitude: row.mag })

@@ -33,6 +33,8 @@ pub data Seat { name: Text, eye: Vector, facing: Bearing, recline: Acute }
 
 pub type Theater { pub readonly dome: Dome, pub readonly seats: List<Seat> }
   claim @seats.size > 0
+  // The verdicts don't allow for the dome's own edge being in the way, so it mustn't be.
+  claim every seat in @seats { @dome.covers(seat.eye) }
 
 // The least room that a head needs between its eyes and the dome.
 const headroom = 0.1
@@ -52,9 +54,17 @@ pub fn Dome.read(text: Str) -> Dome {
 }
 
 // So are unknown columns, since a misspelled "recline" would sit everyone upright.
+fn seat_rows(text: Str) -> List<(Int, SeatRow)> {
+  input.rows<SeatRow>(text, ["facing", "recline"], is_strict: true)
+}
+
 pub fn Theater.read(take dome: Dome, seat_list: Str) -> Theater {
+  // Each row becomes a seat, or else the file is refused. The dome keeps all of its obstructions.
+  claim if succeeds and seat_rows(seat_list) returns rows { result.seats.size == rows.size }
+  claim if succeeds { identical(result.dome, dome) }
+
   var seats = List<Seat>(), names = Set<Text>()
-  for (line, row) in input.rows<SeatRow>(seat_list, ["facing", "recline"], is_strict: true) {
+  for (line, row) in seat_rows(seat_list) {
     eye = vector(row.x, row.y, row.z)
     if not names.add(unicode.name_key(row.seat)) {
       fail mistake_at(line, "seat {row.seat} is listed twice")
