@@ -21,6 +21,7 @@ pub fn Zoom.closer(self) -> Zoom {
   // Each step in reaches fainter stars and names, as far as the last.
   claim self == :closest
     or (result.field < @field and result.stars > @stars and result.names > @names)
+  claim Int(result) == min(Int(self) + 1, Int(Zoom.closest))
 
   Zoom.all.get(Int(self) + 1) else self
 }

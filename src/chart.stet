@@ -13,6 +13,24 @@ const compass_points = ["N", "NE", "E", "SE", "S", "SW", "W", "NW"]
 // A chart that's shorter than this has room only for the stars and names of the next wider zoom.
 const roomy_rows = 30
 
+fn detail_at(zoom: Zoom, rows: Size) -> Zoom {
+  if rows < roomy_rows and zoom != :closest { zoom.wider() } else { zoom }
+}
+
+// On a chart of any height, a step in never tightens a limit, two steps reach fainter, and the last
+// leaves out no star and no name.
+pub proof fn zooming_in_reaches_fainter(zoom: Zoom, rows: Size) {
+  spec now = detail_at(zoom, rows)
+  spec next = detail_at(zoom.closer(), rows)
+  spec later = detail_at(zoom.closer().closer(), rows)
+  claim next.stars >= now.stars and next.names >= now.names
+  claim if zoom == :closest {
+    now.stars == F64.max_value() and now.names == F64.max_value()
+  } else {
+    later.stars > now.stars and later.names > now.names
+  }
+}
+
 // `detail` is the zoom whose limits are used.
 data Chart {
   app: read App,
@@ -28,11 +46,7 @@ pub fn draw(edit frame: Frame, app: App) {
   lens = Lens(app.camera, app.zoom, frame.columns, frame.rows)
   var chart = Chart {
     app,
-    detail: if frame.rows < roomy_rows and app.zoom != :closest {
-      app.zoom.wider()
-    } else {
-      app.zoom
-    },
+    detail: detail_at(app.zoom, frame.rows),
     projector: Projector { lens, eye: app.eye(), radius: app.theater.dome.radius },
     to_room: app.to_room(),
     pole: app.theater.dome.pole(),

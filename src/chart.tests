@@ -57,6 +57,58 @@ test "a faint star is drawn and then named as the zoom closes in, and stays" {
   expect stages.first() == (false, false) and stages.last() == (true, true) and stages.is_sorted()
 }
 
+// The cells that have a star's mark, or the chosen object's.
+fn marked_cells(chart: Str) -> Set<(Int, Int)> {
+  var cells = Set<(Int, Int)>()
+  for row, line in chart.lines() {
+    for column, char in line.char_list() {
+      if char is '●' | '•' | '·' | '◎' | '⊗' { _ = cells.add((column, row)) }
+    }
+  }
+
+  cells
+}
+
+test "at each zoom, just the stars in view that are bright enough are marked" (
+  pick: u16,
+  seat: u8,
+  way: Way,
+) {
+  var app = sample_app()
+  (columns, rows) = each((61, 30), (47, 22))
+  chosen = pick % app.catalog.stars.size
+  app.choose(:star(chosen))
+  app.choose_seat(seat % 92)
+  if each(false, true) { app.toggle_seat_view() }
+  zoom_to(edit app, :closest)
+  app.pan(way)
+  for level, zoom in Zoom.all {
+    zoom_to(edit app, zoom)
+    faintest =
+      Zoom.all[if rows >= 30 or zoom == :closest { level } else { max(level - 1, 0) }].stars
+    (lens, dome) = (Lens(app.camera, zoom, columns, rows), app.theater.dome)
+    var wanted = Set<(Int, Int)>()
+    for i, star in app.catalog.stars {
+      point = app.to_room().apply(star.position)
+      is_shown = if app.is_seated {
+        sightline.sight(dome, app.theater.seats[app.seat], [point]).category != :hidden
+      } else {
+        zoom != :whole_dome or app.in_sky(point).elevation >= 0.0
+      }
+
+      if i != chosen and not (is_shown and star.magnitude <= faintest) { continue }
+      spot = lens.project(point * dome.radius - app.eye()) else continue
+      (column, row) = (
+        (spot.x / 2.0).floor().to_int_clamped(-1, 99),
+        (spot.y / 4.0).floor().to_int_clamped(-1, 99),
+      )
+      if 0 <= column < columns and 0 <= row < rows { _ = wanted.add((column, row)) }
+    }
+
+    expect marked_cells(drawn(app, (columns, rows))) == wanted
+  }
+}
+
 test "Orion isn't mirrored: Betelgeuse is above and to the left of Rigel" {
   var app = sample_app()
   app.choose(search.find(app.catalog.value, "Orion")[0])
