@@ -74,6 +74,53 @@ test "a search that finds nothing says so, and changes nothing" {
   expect screen_after("/xyzzy\r{escape}") == screen_after("")
 }
 
+fn middle_of(screen: Str) -> Char? { (try screen.lines().get(12)).char_list().get(23) }
+
+test "each of the sample's names finds its own object, and puts it in the middle" {
+  var screen = Screen(sample_app())
+  sky = screen.app.catalog.value
+  for object in search.find(sky, "") {
+    shown = type_keys(edit screen, "/{object.title(sky)}\r", (80, 24))
+    expect screen.app.object == object and middle_of(shown) == '◎'
+  }
+}
+
+// `follows` is whether the object is followed afterward, or none if that stays as it was.
+table Step   | keys: Str       | follows: Bool? {
+  find_up    | "/rigel\r"      | true
+  find_down  | "/scorpius\r"   | true
+  center     | "c"             | true
+  visit_stop | "mo\x1b[A\r"    | true
+  pan_up     | "\x1b[A"        | false
+  pan_left   | "\x1b[D"        | false
+  whole_dome | "0"             | false
+  zoom_in    | "+"             | none
+  zoom_out   | "-"             | none
+  upright    | "u"             | none
+  sit        | "v"             | none
+  move_seat  | "sd"            | none
+  pick_seat  | "gF8\r"         | none
+  step_time  | ">"             | none
+  type_time  | "t2027-06-01\r" | none
+  travel     | "p90S 0E\r"     | none
+  turn_sky   | "]"             | none
+}
+
+test "whatever she does, the object stays in the middle until she pans away" (steps: List<Step>) {
+  var screen = Screen(sample_app()), is_following = true
+  _ = type_keys(edit screen, "/orion\r", (80, 24))
+  for step in steps.first_items(16) {
+    before = screen.app.camera.forward
+    shown = type_keys(edit screen, step.keys, (80, 24))
+    is_following = step.follows else is_following
+    if is_following {
+      expect middle_of(shown) == '◎' or (screen.app.is_seated and middle_of(shown) == '⊗')
+    } else if step is :step_time | :type_time | :travel | :turn_sky {
+      expect screen.app.camera.forward == before
+    }
+  }
+}
+
 // Returns the number of seats on each of the panel's four lines of counts.
 fn counts_on(screen: Str) -> List<Int> {
   ["△ ahead", "○ overhead", "▽ behind", "× hidden"].filter_map(title => {
