@@ -106,10 +106,10 @@ table Step   | keys: Str       | follows: Bool? {
   turn_sky   | "]"             | none
 }
 
-test "whatever she does, the object stays in the middle until she pans away" (steps: List<Step>) {
+fn check_following(steps: [Step]) {
   var screen = Screen(sample_app()), is_following = true
   _ = type_keys(edit screen, "/orion\r", (80, 24))
-  for step in steps.first_items(16) {
+  for step in steps {
     before = screen.app.camera.forward
     shown = type_keys(edit screen, step.keys, (80, 24))
     is_following = step.follows else is_following
@@ -120,6 +120,12 @@ test "whatever she does, the object stays in the middle until she pans away" (st
     }
   }
 }
+
+test "whatever she does, the object stays in the middle until she pans away" (steps: List<Step>) {
+  check_following(steps.first_items(16))
+}
+
+test "that goes for any two steps" { check_following([each(Step.all), each(Step.all)]) }
 
 // Returns the number of seats on each of the panel's four lines of counts.
 fn counts_on(screen: Str) -> List<Int> {
