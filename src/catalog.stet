@@ -44,6 +44,9 @@ pub fn Catalog.read(text: Str) -> Catalog {
 
   var stars = List<Star>(), ids = Set<Text>()
   for (line, row) in star_rows(text) {
+    // Floats sort into order only if none is NaN.
+    invariant every star in stars { star.magnitude.is_finite() }
+
     if not ids.add(row.id) { fail mistake_at(line, "the id {row.id} is used twice") }
     position = sky.celestial(row.ra, row.dec)
     stars.push(Star { id: row.id, name: row.name else "", position, magnitude: row.mag })
