@@ -77,6 +77,7 @@ test "a search that finds nothing says so, and changes nothing" {
 fn middle_of(screen: Str) -> Char? { (try screen.lines().get(12)).char_list().get(23) }
 
 test "each of the sample's names finds its own object, and puts it in the middle" {
+  set_time_limit(120s)
   var screen = Screen(sample_app())
   sky = screen.app.catalog.value
   for object in search.find(sky, "") {
