@@ -2,6 +2,7 @@
 import sim
 import sockets { FakeSignals }
 import system { FakeDisk, FakeEnv, FakeLog, FakeStdin, FakeStdout }
+import tasks
 import unix { FakeTerminal }
 import ./helpers
 
@@ -121,4 +122,33 @@ test "whatever fails, the file holds the old tour or the new one" {
   Disk.restart(Sim.below(9))
   held = Fs.files.get("show.json") else panic("the file is gone")
   expect held == tour_text(changed).bytes or (held == before.bytes and not state.is_saved)
+}
+
+// Runs the program on show.json. `text` is saved there by someone else, `delay` after it starts.
+fn run_beside_writer(text: Str, delay: Duration) -> u8 {
+  Env.arguments = ["--tour", "show.json"]
+  (code, _) = tasks.all(
+    () => main(),
+    () => {
+      _ = tasks.sleep(delay)
+      io.save("show.json", text)
+    },
+  )
+
+  code
+}
+
+fn tour_of_one_star() -> Text {
+  app = helpers.sample_app()
+  tour_file.write([Stop { object: :star(0), setting: app.setting }], app.catalog.value)
+}
+
+test "a tour that another run has saved isn't overwritten" {
+  run_as_written()
+  Stdin.after(2s, "/vega\rm")
+  Stdin.after(3s, "q")
+  code = run_beside_writer(tour_of_one_star(), 1s)
+  expect io.read_text("show.json") == tour_of_one_star()
+  expect code == 1 and Stdout.out.contains("isn't saved")
+  expect Stdout.out.contains(`"star": "alf-Lyr"`)
 }
