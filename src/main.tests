@@ -152,3 +152,19 @@ test "a tour that another run has saved isn't overwritten" {
   expect code == 1 and Stdout.out.contains("isn't saved")
   expect Stdout.out.contains(`"star": "alf-Lyr"`)
 }
+
+test "whatever someone else saves, and whenever, it stays, and her own stops aren't lost" {
+  run_as_written()
+  if each(false, true) { io.save("show.json", `{"stops": []}`) }
+  theirs = each(tour_of_one_star(), "half an edit", "")
+  delay = each(1s, 3s, 5s)
+  Stdin.after(2s, "/vega\rm")
+  Stdin.after(4s, "/orion\rm")
+  Stdin.after(6s, each("q", "\x03"))
+  code = run_beside_writer(theirs, delay)
+  expect io.read_text("show.json") == theirs
+
+  // Her last stop was saved before the latest of these changes, and can't be after the others.
+  is_printed = Stdout.out.contains(`"alf-Lyr"`) and Stdout.out.contains(`"Orion"`)
+  expect is_printed == (delay < 4s) and (code == 1) == (delay < 4s)
+}
