@@ -18,6 +18,7 @@
 5. Searching for an object puts it in the middle of the chart.
 6. Zooming in never takes a star in view away, and fainter stars and names come in as it goes on.
 7. A mistake in a file is reported. No seat, star or obstruction is silently left out.
+8. Saving the tour never overwrites what someone else has saved.
 
 ## Other rules
 - Times are on the computer's clocks, whichever place is chosen, unless one is typed with an offset
@@ -42,4 +43,5 @@
   the next pan.
 - Where seats share a cell of the plan, it shows the one that's worst off, and the plan says so.
 - Each stop of a tour keeps its own place, time and front. If the tour can't be saved, the screen
-  says so, and it's printed at the end with exit code 1. Two runs on one tour file don't merge.
+  says so, and it's printed at the end with exit code 1. That includes a file that another run
+  or an editor has changed since it was read, which is left as it is. The two tours aren't merged.

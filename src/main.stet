@@ -36,6 +36,16 @@ Options is cli.Cli
 // How long the program has to finish after a signal such as SIGTERM.
 const time_to_stop = 5s
 
+// How long the screen may wait while another run saves the tour.
+const time_for_turn = 2s
+
+// `tried` is the tour as it was loaded, or as it was at the last attempt to save it. `own_texts` is
+// what the file may hold if nobody else has changed it. A save that fails may still have happened,
+// so there can be several.
+data State { screen: Screen, tried: List<Stop>, own_texts: List<Text>, is_saved: Bool = true }
+
+data ChangedElsewhere {}
+
 // Passes `parse` a file's text, or `sample` if there's no file, and says where any mistake is.
 fn read_with<T: Owned>(file: cli.File?, sample: Str, parse: fn(Str) -> T fails Mistake) -> T {
   path = file?.path()
@@ -46,7 +56,7 @@ fn read_with<T: Owned>(file: cli.File?, sample: Str, parse: fn(Str) -> T fails M
   }
 }
 
-fn load(options: Options) -> App {
+fn load(options: Options) -> State {
   var catalog = read_with(options.stars, samples.stars, text => Catalog.read(text))
 
   // The sample's lines join the sample's stars, so another star list has none by default.
@@ -59,32 +69,43 @@ fn load(options: Options) -> App {
   clocks = zone.local(system.time_zone()) catch e { fail Mistake { message: "{e}" } }
   place = if options.place is some(text) { setting.read_place(text) } else { dome.place }
   time = setting.read_time(options.time, clocks, Clock.now())
-  stops = read_with(
+  no_tour = tour_file.write([], catalog)
+  (stops, tour_as_read) = read_with(
     options.tour,
-    tour_file.write([], catalog),
-    text => tour_file.read(text, catalog),
+    no_tour,
+    text => (tour_file.read(text, catalog), "{text}"),
   ) catch io.Error { reason: :missing, .. } {
-    []
+    ([], no_tour)
   }
 
   var app = App(catalog, theater, clocks, Setting { place, time, front: dome.front })
   app.tour = Tour(stops)
-  app
+  State { screen: Screen(app), tried: stops, own_texts: [tour_as_read] }
 }
-
-// `tried` is the tour as it was loaded, or as it was at the last attempt to save it.
-data State { screen: Screen, tried: List<Stop>, is_saved: Bool = true }
 
 fn tour_text(app: App) -> Text { tour_file.write(app.tour.stops, app.catalog.value) }
 
 fn save_tour(edit state: State, path: Path) {
+  text = tour_text(state.screen.app)
   (state.tried, state.is_saved) = (state.screen.app.tour.stops, false)
-  io.save(path, tour_text(state.screen.app)) catch e {
-    state.screen.warning = "The tour isn't saved: {e}"
+  _ = state.own_texts.push_unique(text)
+  io.update(path, wait: time_for_turn, found => {
+    if found is some(bytes) and not state.own_texts.any(own => own.bytes == bytes) {
+      fail ChangedElsewhere {}
+    }
+
+    copy text.bytes
+  }) catch e {
+    state.screen.warning = match e {
+      ChangedElsewhere(_) =>
+        "The tour isn't saved: its file was changed elsewhere. Quitting prints it."
+      io.Error(problem) => "The tour isn't saved: {problem}"
+    }
+
     return
   }
 
-  (state.is_saved, state.screen.warning) = (true, "")
+  (state.is_saved, state.own_texts, state.screen.warning) = (true, [text], "")
 }
 
 // Makes sure that her work outlives the program, by printing it if it isn't in a file. Returns
@@ -127,7 +148,7 @@ fn run_on_screen(edit state: State, tour_path: Path?) -> ui.Ending {
 
 fn main() -> u8 {
   options = cli.read<Options>("sightline") catch e { return cli.report(e) }
-  app = load(options) catch e {
+  var state = load(options) catch e {
     return match e {
       Mistake(mistake) => io.report(2, "sightline: {system.unquoted_line(mistake.message)}")
       io.Error(problem) => io.report(2, "sightline: {problem}")
@@ -135,7 +156,6 @@ fn main() -> u8 {
   }
 
   tour_path = options.tour?.path()
-  var state = State { tried: app.tour.stops, screen: Screen(app) }
   ending = run_on_screen(edit state, tour_path) catch e {
     _ = keep_tour(edit state, tour_path)
     return io.report(1, "sightline: can't use the terminal: {e}")

@@ -117,7 +117,7 @@ test "whatever fails, the file holds the old tour or the new one" {
   Fs.files["show.json"] = copy before.bytes
   var changed = copy app
   changed.tour = Tour([stop, stop])
-  var state = State { tried: [stop], screen: Screen(changed) }
+  var state = State { tried: [stop], own_texts: [before], screen: Screen(changed) }
   simulate(() => save_tour(edit state, "show.json"))
   Disk.restart(Sim.below(9))
   held = Fs.files.get("show.json") else panic("the file is gone")
@@ -167,4 +167,34 @@ test "whatever someone else saves, and whenever, it stays, and her own stops are
   // Her last stop was saved before the latest of these changes, and can't be after the others.
   is_printed = Stdout.out.contains(`"alf-Lyr"`) and Stdout.out.contains(`"Orion"`)
   expect is_printed == (delay < 4s) and (code == 1) == (delay < 4s)
+}
+
+// A run that has found no tour in its file, and has added a stop for this star.
+fn run_with_stop(star: Size) -> State {
+  var app = helpers.sample_app()
+  app.choose(:star(star))
+  app.add_stop()
+  State { screen: Screen(app), tried: [], own_texts: [] }
+}
+
+// Returns the tour if the run takes it to be saved.
+fn saved_by_run(star: Size) -> Text? {
+  var state = run_with_stop(star)
+  save_tour(edit state, "show.json")
+  if state.is_saved { tour_text(state.screen.app) } else { none }
+}
+
+test "of two runs that save at once, only one whose tour is in the file takes it to be saved" {
+  (first, second) = simulate(() => tasks.all(() => saved_by_run(0), () => saved_by_run(1)))
+  for saved in [first, second] {
+    if saved is some(text) { expect Fs.files.get("show.json") == text.bytes }
+  }
+}
+
+test "a save of her own that failed isn't taken for someone else's" {
+  var state = run_with_stop(0)
+  simulate(() => save_tour(edit state, "show.json"))
+  state.screen = run_with_stop(1).screen
+  save_tour(edit state, "show.json")
+  expect state.is_saved and io.read_text("show.json") == tour_text(state.screen.app)
 }
