@@ -263,6 +263,12 @@ test "from a seat, an obstruction hides the stars behind it" {
   expect screen_after("/orion\rvv") == screen_after("/orion\r")
 }
 
+test "a constellation isn't comfortable with a tower across one of its lines" {
+  screen = screen_after("t2027-01-08 17:00\r/cetus\rgD3\rv")
+  expect screen.contains("⊗") and screen.contains("Seat D3  △ ahead")
+  expect screen.contains("partly blocked by speaker tower")
+}
+
 const three_stops = "/orion\rm/vega\r>>]m/sirius\rm"
 
 fn stops_after(keys: Str) -> List<Text> {
