@@ -1,7 +1,8 @@
 import random
-import ./geometry { angle_between, cos, sin, vector }
-import ./helpers { any_direction, between }
-import ./obstruction { Obstruction, Sphere }
+import ./geometry { angle_between, cos, rotate, sin, vector }
+import ./helpers { any_direction, app_with, between, listed_at, sample_app }
+import ./obstruction { Cuboid, Cylinder, Obstruction, Shape, Sphere }
+import ./samples
 import ./sightline { Category, Trouble }
 import ./theater { Neck }
 
@@ -166,4 +167,84 @@ test "that goes for every category and every kind of trouble" {
   // A seat can be hidden in two ways. In another category, it's comfortable or has one of three
   // strains.
   expect seen.size == 2 + 3 * 4
+}
+
+// The sample's dome with other neck angles, and a rail, a pole and a ball anywhere in it. For one
+// seed, `leeway` makes each obstruction that many centimeters larger all round, and each neck angle
+// that many degrees smaller.
+fn cluttered_dome(seed: u32, leeway: F64) -> Dome {
+  var rng = random.new(seed)
+  (thin, extra) = (between(edit rng, 0.001, 0.3) + leeway / 100.0, leeway / 50.0)
+  shapes: List<Shape> = [
+    :box(Cuboid { width: 6.0 + extra, depth: thin * 2.0, height: thin * 2.0 }),
+    :cylinder(Cylinder { radius: thin, height: 6.0 + extra }),
+    :sphere(Sphere { radius: thin + 0.3 }),
+  ]
+  Dome {
+    ..Dome.read(samples.dome),
+    neck: Neck {
+      turn: between(edit rng, 60.0, 180.0) - leeway,
+      up: between(edit rng, 20.0, 80.0) - leeway,
+      down: between(edit rng, 20.0, 80.0) - leeway,
+    },
+    obstructions: shapes.map(shape => {
+      middle = any_direction(edit rng) * between(edit rng, 0.0, 6.0)
+      Obstruction { name: "", x: middle.x, y: middle.y, z: middle.z, shape }
+    }),
+  }
+}
+
+// Compares the verdicts on a constellation with those on a star at every centimeter of its lines,
+// and at its middle. Returns the troubles that none of its own stars has.
+fn check_against_walk(seed: u32) -> List<Trouble> {
+  var rng = random.new(seed), stars = "id,ra,dec,mag\n"
+  (dome, stricter) = (cluttered_dome(seed, 0.0), cluttered_dome(seed, 1.0))
+  ends = List.filled_by(3, _ => {
+    in_sky = direction(between(edit rng, 0.0, 360.0), between(edit rng, 1.0, 90.0))
+    dome.from_horizon(180.0).apply(in_sky)
+  })
+
+  sample = sample_app()
+  for i, end in ends { stars.add("{i},{listed_at(sample, end)},1\n") }
+  var catalog = Catalog.read(stars)
+  catalog.read_lines("constellation,stars\nX,0 1 2\n")
+  var app = app_with(catalog, dome)
+  app.choose(:constellation(0))
+
+  var path: List<Vector> = [app.object_center() else panic("it's chosen")]
+  for i in 1..ends.size {
+    (from, to) = (ends[i - 1], ends[i])
+    (axis, length) = (from.cross(to).normalize_or_zero(), angle_between(from, to))
+    steps = (length.to_radians() * dome.radius * 100.0).ceil().to_int_clamped(1)
+    for step in 0..=steps {
+      path.push(rotate(from, axis, length * F64(step) / F64(steps)))
+    }
+  }
+
+  var troubles = List<Trouble>()
+  sights = app.sights()
+  for i in rng.below(8)..sights.size by 8 {
+    seat = app.theater.seats[i]
+    trouble = sights[i].trouble else {
+      expect sightline.sight(dome, seat, path).trouble is none
+      continue
+    }
+
+    // A trouble may lie between two steps, but then a step is very close to it.
+    expect sightline.sight(stricter, seat, ends + path).trouble is not none
+    if sightline.sight(dome, seat, ends).trouble is none { troubles.push(trouble) }
+  }
+
+  troubles
+}
+
+test "a constellation is comfortable just if all that's drawn of it is" (seed: u32) {
+  _ = check_against_walk(seed)
+}
+
+test "that goes for each shape and each neck angle, where only a line has the trouble" {
+  var seen = Set<Trouble>()
+  for seed in 0..200 { seen.extend(check_against_walk(u32(seed))) }
+  expect seen
+    == Set.of<Trouble>([:blocked(0), :blocked(1), :blocked(2), :too_far_round, :too_high, :too_low])
 }

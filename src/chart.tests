@@ -2,7 +2,7 @@ import random
 import ./camera { Camera, Spot, Way }
 import ./catalog { Catalog }
 import ./geometry { angle_between, rotate }
-import ./helpers { app_with, between, sample_app }
+import ./helpers { app_with, between, listed_at, sample_app }
 import ./obstruction { Cylinder, Obstruction, Shape }
 import ./samples
 import ./search
@@ -150,13 +150,6 @@ test "the backdrop behind a star agrees with the verdict on it" (pick: u16, seat
     some(:below_horizon) => {}  // It isn't on the dome, so anything may be in that direction.
     some(:too_far_round | :too_high | :too_low) => expect behind == :sky
   }
-}
-
-// Returns "ra,dec" for a star at this point of the dome.
-fn listed_at(app: App, point: Vector) -> Text {
-  position = app.to_room().transpose().apply(point)
-  ra = position.y.atan2(position.x).to_degrees().floor_mod(360.0) / 15.0
-  "{ra},{position.z.clamp(-1.0, 1.0).asin().to_degrees()}"
 }
 
 // A sky with one constellation, a cross of faint stars around this direction of the sample's sky.

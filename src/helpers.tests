@@ -36,3 +36,10 @@ pub fn app_with(catalog: Catalog, dome: Dome = Dome.read(samples.dome)) -> App {
     front: 180.0,
   })
 }
+
+// Returns "ra,dec" for a star at this point of the dome.
+pub fn listed_at(app: App, point: Vector) -> Text {
+  position = app.to_room().transpose().apply(point)
+  ra = position.y.atan2(position.x).to_degrees().floor_mod(360.0) / 15.0
+  "{ra},{position.z.clamp(-1.0, 1.0).asin().to_degrees()}"
+}
