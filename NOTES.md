@@ -7,7 +7,8 @@
   is the top of the dome. A theater that keeps its horizon level would need another setting.
 - **Where does overhead begin?** Taken as 60° above level, and behind as more than 90° round from
   where the seat faces.
-- **Can a constellation be comfortable?** Only if all of its stars are. It's hidden only if all are.
+- **Can a constellation be comfortable?** Only if all of its stars and lines are, and its middle.
+  It's hidden if all of its stars are, even where a stretch of line shows between them.
 
 ## Rules that must always hold
 1. An object is called comfortable for a seat only when nothing is in the way and it's within the
@@ -24,8 +25,9 @@
 - Times are on the computer's clocks, whichever place is chosen, unless one is typed with an offset
   such as `+11:00`. A time that the clocks repeat means the first. Years run from 1 to 9998.
 - Precession is allowed for. Refraction and the stars' own motions aren't.
-- A constellation is judged by its stars and not its lines. Its category is that of the visible star
-  nearest to its middle.
+- A constellation's category is that of the visible star nearest to its middle. Its lines are checked
+  against the neck angles to 0.01°, and one that's seen within a millimeter or two of an obstruction
+  may count as blocked.
 - Only the listed obstructions block a view. Other people's heads don't, and nor does anything block
   the projector's own light.
 - A seat's eyes have to be inside the dome or straight below its opening, 10 cm clear of its edge.

@@ -3,11 +3,11 @@ import zone { Zone }
 import ./audience
 import ./camera { Camera, Way, Zoom }
 import ./catalog { Catalog }
-import ./geometry { Angles, Matrix, Vector, angles_of, direction, z_axis }
+import ./geometry { Angles, Arc, Matrix, Vector, angles_of, direction, z_axis }
 import ./search { Object }
 import ./seat_map
 import ./setting { Setting, ShowTime }
-import ./sightline { Sight, is_easy_to_see, is_in_sight }
+import ./sightline { Sight, is_easy_to_follow, is_easy_to_see, is_in_sight }
 import ./sky { Place }
 import ./theater { Dome, Seat, Theater }
 import ./tour { Stop, Tour }
@@ -101,9 +101,34 @@ pub fn App.sights(self) -> List<Sight> {
   @sights_at(Stop { object: @object else return [], setting: @setting })
 }
 
-// Whether every star of a stop's object is unobstructed and within the neck angles, where the
-// stop's own place, time and front put it.
+// Whether all of a stop's object is unobstructed and within the neck angles, where the stop's own
+// place, time and front put it.
 spec fn is_comfortable_at(catalog: Catalog, dome: Dome, seat: Seat, stop: Stop) -> Bool {
+  are_stars_easy(catalog, dome, seat, stop) and are_lines_easy(catalog, dome, seat, stop)
+}
+
+spec fn are_lines_easy(catalog: Catalog, dome: Dome, seat: Seat, stop: Stop) -> Bool {
+  every i, figure in catalog.constellations {
+    if stop.object == :constellation(i) {
+      is_easy_between(dome, seat, stop, figure.center, figure.center)
+        and every line in figure.lines {
+          is_easy_between(
+            dome,
+            seat,
+            stop,
+            catalog.stars[line.0].position,
+            catalog.stars[line.1].position,
+          )
+        }
+    }
+  }
+}
+
+spec fn is_easy_between(dome: Dome, seat: Seat, stop: Stop, from: Vector, to: Vector) -> Bool {
+  is_easy_to_follow(dome, seat, Arc { from, to }.turned(stop.setting.to_room(dome)))
+}
+
+spec fn are_stars_easy(catalog: Catalog, dome: Dome, seat: Seat, stop: Stop) -> Bool {
   every i, star in catalog.stars {
     if stop.object.has_star(catalog, i) {
       is_easy_to_see(dome, seat, stop.setting.to_room(dome).apply(star.position))
@@ -135,7 +160,23 @@ pub fn App.sights_at(self, stop: Stop) -> List<Sight> {
 
   to_room = stop.setting.to_room(@theater.dome)
   points = stop.object.positions(@catalog.value).map(position => to_room.apply(position))
-  audience.survey(@theater.value, points)
+  arcs = stop.object.arcs(@catalog.value).map(arc => arc.turned(to_room))
+  prove every seat in @theater.seats {
+    are_stars_easy(@catalog.value, @theater.dome, seat, stop)
+      == every point in points { is_easy_to_see(@theater.dome, seat, point) }
+  }
+
+  prove every seat in @theater.seats {
+    are_lines_easy(@catalog.value, @theater.dome, seat, stop)
+      == every arc in arcs { is_easy_to_follow(@theater.dome, seat, arc) }
+  }
+
+  sights = audience.survey(@theater.value, points, arcs)
+  prove every i, seat in @theater.seats {
+    sights[i].is_comfortable() == is_comfortable_at(@catalog.value, @theater.dome, seat, stop)
+  }
+
+  sights
 }
 
 pub fn App.choose_seat(edit self, seat: Size) {

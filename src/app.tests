@@ -185,7 +185,7 @@ fn cluttered_dome(seed: u32, leeway: F64) -> Dome {
     neck: Neck {
       turn: between(edit rng, 60.0, 180.0) - leeway,
       up: between(edit rng, 20.0, 80.0) - leeway,
-      down: between(edit rng, 20.0, 80.0) - leeway,
+      down: between(edit rng, 5.0, 80.0) - leeway,
     },
     obstructions: shapes.map(shape => {
       middle = any_direction(edit rng) * between(edit rng, 0.0, 6.0)
@@ -199,8 +199,11 @@ fn cluttered_dome(seed: u32, leeway: F64) -> Dome {
 fn check_against_walk(seed: u32) -> List<Trouble> {
   var rng = random.new(seed), stars = "id,ra,dec,mag\n"
   (dome, stricter) = (cluttered_dome(seed, 0.0), cluttered_dome(seed, 1.0))
+
+  // A line sags too low only between stars that are both low, so half of the figures are.
+  highest = if rng.below(2) == 0 { 15.0 } else { 90.0 }
   ends = List.filled_by(3, _ => {
-    in_sky = direction(between(edit rng, 0.0, 360.0), between(edit rng, 1.0, 90.0))
+    in_sky = direction(between(edit rng, 0.0, 360.0), between(edit rng, 1.0, highest))
     dome.from_horizon(180.0).apply(in_sky)
   })
 
@@ -244,7 +247,7 @@ test "a constellation is comfortable just if all that's drawn of it is" (seed: u
 
 test "that goes for each shape and each neck angle, where only a line has the trouble" {
   var seen = Set<Trouble>()
-  for seed in 0..200 { seen.extend(check_against_walk(u32(seed))) }
+  for seed in 0..600 { seen.extend(check_against_walk(u32(seed))) }
   expect seen
     == Set.of<Trouble>([:blocked(0), :blocked(1), :blocked(2), :too_far_round, :too_high, :too_low])
 }

@@ -1,18 +1,18 @@
 // How the whole audience sees an object.
-import ./geometry { Vector }
+import ./geometry { Arc, Vector }
 import ./sightline { Category, Sight }
 import ./theater { Theater }
 
 // Returns the sight from each seat, in the order of the seats.
-pub fn survey(theater: Theater, points: [Vector]) -> List<Sight> {
+pub fn survey(theater: Theater, points: [Vector], arcs: [Arc] = []) -> List<Sight> {
   require points.size > 0
 
   claim result.size == theater.seats.size
   claim every i, seat in theater.seats {
-    identical(result[i], sightline.sight(theater.dome, seat, points))
+    identical(result[i], sightline.sight(theater.dome, seat, points, arcs))
   }
 
-  theater.seats.map(seat => sightline.sight(theater.dome, seat, points))
+  theater.seats.map(seat => sightline.sight(theater.dome, seat, points, arcs))
 }
 
 pub data Count { seats: Size, comfortable: Size }

@@ -26,6 +26,17 @@ pub fn angle_between(a: Vector, b: Vector) -> F64 {
   a.cross(b).length().atan2(a.dot(b)).to_degrees()
 }
 
+// The shorter great-circle arc between two unit vectors that aren't opposite. They may be the same.
+pub data Arc { from: Vector, to: Vector }
+
+pub fn Arc.middle(self) -> Vector {
+  (@from + @to).normalize() else panic("the ends of an arc aren't opposite")
+}
+
+pub fn Arc.turned(self, turn: Matrix) -> Arc {
+  Arc { from: turn.apply(@from), to: turn.apply(@to) }
+}
+
 // Turns `v` about a unit axis, counterclockwise as seen from the axis's tip.
 pub fn rotate(v: Vector, axis: Vector, angle: F64) -> Vector {
   v * cos(angle) + axis.cross(v) * sin(angle) + axis * (axis.dot(v) * (1.0 - cos(angle)))

@@ -1,6 +1,6 @@
 // Solid things in the room, and whether one stands between two points.
 import json { Json }
-import ./geometry { Vector, vector }
+import ./geometry { Arc, Vector, vector }
 
 // The limit only keeps the arithmetic on lengths finite and accurate.
 pub type Meters = F64 where -10_000.0 <= it <= 10_000.0, "must be in meters, within 10,000 of 0"
@@ -56,18 +56,49 @@ fn within_radius(start: Vector, travel: Vector, radius: F64) -> Span {
 
 fn flattened(v: Vector) -> Vector { vector(v.x, v.y, 0.0) }
 
+// Where the straight line between two points is inside this obstruction, grown by `margin` all
+// round.
+fn Obstruction.span(self, from: Vector, to: Vector, margin: F64) -> Span {
+  (start, travel, extra) = (from - vector(@x, @y, @z), to - from, 2.0 * margin)
+  match @shape {
+    :box(box) => within_slab(start.x, travel.x, box.width + extra)
+      .overlap(within_slab(start.y, travel.y, box.depth + extra))
+      .overlap(within_slab(start.z, travel.z, box.height + extra))
+    :cylinder(cylinder) => within_radius(
+      flattened(start),
+      flattened(travel),
+      cylinder.radius + margin,
+    ).overlap(within_slab(start.z, travel.z, cylinder.height + extra))
+    :sphere(sphere) => within_radius(start, travel, sphere.radius + margin)
+  }
+}
+
 // Whether the straight line between two points touches this obstruction.
 pub fn Obstruction.blocks(self, from: Vector, to: Vector) -> Bool {
-  (start, travel) = (from - vector(@x, @y, @z), to - from)
-  inside = match @shape {
-    :box(box) => within_slab(start.x, travel.x, box.width)
-      .overlap(within_slab(start.y, travel.y, box.depth))
-      .overlap(within_slab(start.z, travel.z, box.height))
-    :cylinder(cylinder) => within_radius(flattened(start), flattened(travel), cylinder.radius)
-      .overlap(within_slab(start.z, travel.z, cylinder.height))
-    :sphere(sphere) => within_radius(start, travel, sphere.radius)
-  }
-
-  touched = inside.overlap(whole)
+  touched = @span(from, to, 0.0).overlap(whole)
   touched.enter <= touched.leave
+}
+
+// A line of sight that passes within about this many meters may be taken to touch.
+const graze = 0.001
+
+// Returns a point of an arc, on a dome of this radius, that this keeps from an eye. It misses none,
+// however thin it is. It looks only at the first `reach` of each line of sight, where 1 is all of
+// it.
+pub fn Obstruction.hidden_point(
+  self,
+  eye: Vector,
+  arc: Arc,
+  radius: F64,
+  reach: F64 = 1.0,
+) -> Vector? {
+  middle = arc.middle()
+
+  // The lines of sight to the arc fan out, and are all within this of the one to its middle.
+  margin = (middle - arc.from).length() * radius * reach
+  near = @span(eye, middle * radius, margin).overlap(Span { enter: 0.0, leave: reach })
+  if near.enter > near.leave { return none }
+  if margin < graze { return middle }
+  @hidden_point(eye, Arc { ..arc, to: middle }, radius, near.leave)
+    else @hidden_point(eye, Arc { ..arc, from: middle }, radius, near.leave)
 }

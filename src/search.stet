@@ -1,7 +1,7 @@
 // The objects that can be searched for, and finding them by name.
 import unicode
 import ./catalog { Catalog }
-import ./geometry { Vector }
+import ./geometry { Arc, Vector }
 
 // A position in one of the catalog's two lists.
 pub type Object = star(Size) | constellation(Size)
@@ -58,6 +58,18 @@ pub fn Object.positions(self, catalog: Catalog) -> List<Vector> {
     :star(i) => [catalog.stars[i].position]
     :constellation(i) => catalog.constellations[i].stars.map(star => catalog.stars[star].position)
   }
+}
+
+// What's drawn of it besides its stars: a constellation's lines, and the mark at its middle.
+pub fn Object.arcs(self, catalog: Catalog) -> List<Arc> {
+  :constellation(i) = self else return []
+  figure = catalog.constellations[i]
+  var arcs = figure.lines.map(line => {
+    Arc { from: catalog.stars[line.0].position, to: catalog.stars[line.1].position }
+  })
+
+  arcs.push(Arc { from: figure.center, to: figure.center })
+  arcs
 }
 
 // How well a name matches, where 0 is best, or none if it doesn't.

@@ -1,6 +1,7 @@
 // How a seat sees an object. An object is one or more `points`, each a unit vector from the dome's
-// center in room coordinates, with those nearest to the object's middle first.
-import ./geometry { Angles, Vector, angles_of, rotate, z_axis }
+// center in room coordinates, with those nearest to the object's middle first, and the `arcs` of
+// whatever else is drawn of it.
+import ./geometry { Angles, Arc, Vector, angles_of, cos, rotate, sin, z_axis }
 import ./theater { Dome, Neck, Seat }
 
 const overhead_from = 60.0
@@ -31,8 +32,18 @@ spec fn is_within(neck: Neck, head: Angles) -> Bool {
 }
 
 pub spec fn is_easy_to_see(dome: Dome, seat: Seat, point: Vector) -> Bool {
+  opaque
+
   is_in_sight(dome, seat.eye, point)
     and is_within(dome.neck, head_angles(seat, line_of_sight(dome, seat.eye, point)))
+}
+
+// An arc whose ends are above the horizon is all above it, so that's left to its stars.
+pub spec fn is_easy_to_follow(dome: Dome, seat: Seat, arc: Arc) -> Bool {
+  opaque
+
+  strained_point(dome, seat, arc) is none
+    and every thing in dome.obstructions { thing.hidden_point(seat.eye, arc, dome.radius) is none }
 }
 
 // Returns what keeps a point from an eye, or none if it can be seen.
@@ -53,6 +64,41 @@ pub fn strain(neck: Neck, head: Angles) -> Trouble? {
   none
 }
 
+// How far a gaze that's within the neck angles can move in any direction, and stay within them.
+fn room_to_move(neck: Neck, head: Angles) -> F64 {
+  turn_left = min(neck.turn - head.bearing.abs(), 90.0)
+  sideways = (sin(turn_left) * cos(head.elevation)).asin().to_degrees()
+  min(sideways, min(neck.up - head.elevation, neck.down + head.elevation))
+}
+
+// An arc is followed to within this many degrees.
+const finest_angle = 0.01
+
+// Returns a point of an arc that's beyond the neck angles, with the angle that it exceeds.
+fn strained_point(dome: Dome, seat: Seat, arc: Arc) -> (Trouble, Vector)? {
+  middle = arc.middle()
+  line = line_of_sight(dome, seat.eye, middle)
+  head = head_angles(seat, line)
+  if strain(dome.neck, head) is some(trouble) { return (trouble, middle) }
+
+  // The arc is inside a ball of this radius around its middle.
+  bound = (middle - arc.from).length() * dome.radius
+  if bound <= line.length() * sin(max(room_to_move(dome.neck, head), finest_angle)) { return none }
+  strained_point(dome, seat, Arc { ..arc, to: middle })
+    else strained_point(dome, seat, Arc { ..arc, from: middle })
+}
+
+// Returns a trouble that a seat has with an arc, and the point that has it.
+fn trouble_along(dome: Dome, seat: Seat, arc: Arc) -> (Trouble, Vector)? {
+  claim (result is none) == is_easy_to_follow(dome, seat, arc)
+
+  for i, thing in dome.obstructions {
+    if thing.hidden_point(seat.eye, arc, dome.radius) is some(point) { return (:blocked(i), point) }
+  }
+
+  strained_point(dome, seat, arc)
+}
+
 // Where a line of sight goes. This is measured from level, so reclining doesn't change it.
 fn category_of(seat: Seat, line: Vector) -> Category {
   claim result != :hidden
@@ -62,13 +108,15 @@ fn category_of(seat: Seat, line: Vector) -> Category {
   if angles.bearing.abs() > behind_from { :behind } else { :ahead }
 }
 
-pub fn sight(dome: Dome, seat: Seat, points: [Vector]) -> Sight {
+pub fn sight(dome: Dome, seat: Seat, points: [Vector], arcs: [Arc] = []) -> Sight {
   require points.size > 0
 
   // It's comfortable exactly when all of it is unobstructed and within the neck angles.
-  claim result.is_comfortable() == every point in points { is_easy_to_see(dome, seat, point) }
+  claim result.is_comfortable()
+    == (every point in points { is_easy_to_see(dome, seat, point) }
+      and every arc in arcs { is_easy_to_follow(dome, seat, arc) })
 
-  // It's hidden exactly when none of it can be seen.
+  // It's hidden exactly when none of its points can be seen.
   claim (result.category == :hidden)
     == every point in points { not is_in_sight(dome, seat.eye, point) }
 
@@ -84,6 +132,15 @@ pub fn sight(dome: Dome, seat: Seat, points: [Vector]) -> Sight {
     head = head_angles(seat, line_of_sight(dome, seat.eye, point))
     trouble = cover(dome, seat.eye, point) else strain(dome.neck, head)
     if trouble is not none { return Sight { category, trouble, head } }
+  }
+
+  for arc in arcs {
+    (trouble, point) = trouble_along(dome, seat, arc) else continue
+    return Sight {
+      category,
+      trouble,
+      head: head_angles(seat, line_of_sight(dome, seat.eye, point)),
+    }
   }
 
   head = head_angles(seat, line_of_sight(dome, seat.eye, points[0]))

@@ -84,3 +84,28 @@ test "turning and raising the head by its angles points it at the spot" (seed: u
   gaze = turned * cos(head.elevation) + crown * sin(head.elevation)
   expect geometry.angle_between(gaze, point * 7.5 - seat.eye) < 1e-9
 }
+
+fn trouble_on_line(seat: Seat, from: (F64, F64), to: (F64, F64), dome: Dome = level) -> Trouble? {
+  arc = Arc { from: direction(from.0, from.1), to: direction(to.0, to.1) }
+  expect sight(dome, seat, [arc.from, arc.to]).is_comfortable()
+  sight(dome, seat, [arc.from, arc.to], [arc]).trouble
+}
+
+test "a line can leave the neck angles between two stars that are within them" {
+  expect trouble_on_line(middle, (-30.0, 31.1), (30.0, 31.1)) is none
+  expect trouble_on_line(middle, (-30.0, 31.4), (30.0, 31.4)) == :too_high
+  expect trouble_on_line(Seat { ..middle, recline: 25.0 }, (-45.0, 1.0), (45.0, 1.0)) == :too_low
+  supple = Dome { ..level, neck: Neck { ..level.neck, turn: 179.0 } }
+  expect trouble_on_line(middle, (170.0, 10.0), (-140.0, 10.0), supple) == :too_far_round
+}
+
+test "a wire across a line blocks it, and a headrest just behind the eyes doesn't" {
+  shape: obstruction.Shape = :cylinder(obstruction.Cylinder { radius: 0.0001, height: 9.0 })
+  wire = Obstruction { name: "wire", x: 0.1 * F64(each(-9..=9)), y: 5.0, z: 4.0, shape }
+  rest = Obstruction { ..level.obstructions[0], x: 0.0, y: -1.01, z: 0.0 }
+  from = (-20.0, 10.0)
+  to = (20.0, 20.0)
+  expect trouble_on_line(middle, from, to, Dome { ..level, obstructions: [rest] }) is none
+  expect trouble_on_line(middle, from, to, Dome { ..level, obstructions: [rest, wire] })
+    == :blocked(1)
+}
