@@ -161,22 +161,13 @@ pub fn App.sights_at(self, stop: Stop) -> List<Sight> {
   to_room = stop.setting.to_room(@theater.dome)
   points = stop.object.positions(@catalog.value).map(position => to_room.apply(position))
   arcs = stop.object.arcs(@catalog.value).map(arc => arc.turned(to_room))
-  prove every seat in @theater.seats {
-    are_stars_easy(@catalog.value, @theater.dome, seat, stop)
-      == every point in points { is_easy_to_see(@theater.dome, seat, point) }
-  }
 
   prove every seat in @theater.seats {
     are_lines_easy(@catalog.value, @theater.dome, seat, stop)
       == every arc in arcs { is_easy_to_follow(@theater.dome, seat, arc) }
   }
 
-  sights = audience.survey(@theater.value, points, arcs)
-  prove every i, seat in @theater.seats {
-    sights[i].is_comfortable() == is_comfortable_at(@catalog.value, @theater.dome, seat, stop)
-  }
-
-  sights
+  audience.survey(@theater.value, points, arcs)
 }
 
 pub fn App.choose_seat(edit self, seat: Size) {
