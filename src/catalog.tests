@@ -32,6 +32,13 @@ test "rows with one name make one constellation" {
   expect catalog.constellations[0].stars[0] == 1
 }
 
+test "a slip of the shift key doesn't split a constellation in two" {
+  var catalog = Catalog.read(three_stars)
+  catalog.read_lines("constellation,stars\nUrsa Major,a b\nUrsa major,b c\n")
+  expect catalog.constellations.map(figure => figure.name) == ["Ursa Major"]
+  expect catalog.constellations[0].stars.size == 3
+}
+
 type Figure = kite | bar
 type Id = a | b | c
 data Stroke { figure: Figure, first: Id, second: Id, rest: List<Id> }
