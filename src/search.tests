@@ -1,4 +1,6 @@
 import ./helpers { sample_app }
+import ./tour { Stop }
+import ./tour_file
 
 fn titles(typed: Str) -> List<Text> {
   sky = sample_app().catalog.value
@@ -19,4 +21,26 @@ test "an id finds a star, with a name or without" {
 test "nothing typed lists everything, and nonsense nothing" {
   expect titles("").size == 325 + sample_app().catalog.constellations.size
   expect titles("xyzzy").is_empty()
+}
+
+table Spelling | text: Str       | figure: Int {
+  usual        | "Boötes"        | 0
+  shouted      | "BOÖTES"        | 0
+  decomposed   | "Boo\u{308}tes" | 0
+  other        | "Lyra"          | 1
+  other_lower  | "lyra"          | 1
+}
+
+test "however its rows spell a name, a search or a saved tour finds every line of it" {
+  rows = List.filled_by(3, _ => each(Spelling.all))
+  var sky = Catalog.read("id,ra,dec,mag\na,0,0,1\nb,1,0,1\n")
+  sky.read_lines("constellation,stars\n" + rows.map(row => "{row.text},a b\n").join(""))
+  stop = Stop { object: :constellation(0), setting: sample_app().setting }
+  for row in rows {
+    found = find(sky, row.text)
+    expect found is [:constellation(i)]
+      and sky.constellations[i].lines.size == rows.count(other => other.figure == row.figure)
+    saved = tour_file.write([stop], sky).replace(sky.constellations[0].name, row.text)
+    expect tour_file.read(saved, sky).map(read => read.object) == found
+  }
 }
