@@ -35,6 +35,7 @@
   fields are in the dome and the tour. A refused file or option exits with 2.
 - A quoted CSV cell that has a line break and as many commas as a row is refused, since two stray
   quotes may have swallowed a row.
+- Rows of the lines whose names differ only in capitals make one constellation. Stars' ids are exact.
 - `--stars` without `--lines` has no constellations. `--dome` and `--seats` go together.
 - What's below the horizon is drawn in gray, except at the widest zoom and from a seat.
 - A chart under 30 rows tall has the stars and names of the next wider zoom. The closest has them all.

@@ -1,5 +1,6 @@
 // The star list and the constellation lines.
 import csv
+import unicode
 import ./geometry { Vector, angle_between }
 import ./input { Mistake, mistake_at }
 import ./sky
@@ -57,12 +58,15 @@ pub fn Catalog.read(text: Str) -> Catalog {
   Catalog { stars, constellations: [] }
 }
 
-// Reads constellation lines. Each row is one stroke of the pen, through two or more stars.
+// Reads constellation lines. Each row is one stroke of the pen, through two or more stars. Names
+// are compared as a search compares them, and keep their first spelling.
 pub fn Catalog.read_lines(edit self, text: Str) {
   var by_id = Map<Text, Size>(), figures = Map<Text, List<(Size, Size)>>()
+  var spellings = Map<Text, Text>()
   for index, star in @stars { by_id[star.id] = index }
 
   for (line, row) in input.rows<LineRow>(text) {
+    name = spellings.get_or_insert(unicode.name_key(row.constellation), row.constellation)
     var stroke = List<Size>()
     for id in row.stars.words() {
       stroke.push(by_id.get(id) else fail mistake_at(line, "no star has the id {id}"))
@@ -75,7 +79,7 @@ pub fn Catalog.read_lines(edit self, text: Str) {
         fail mistake_at(line, "{from.id} is opposite {to.id}, so no one line joins them")
       }
 
-      figures.get_or_insert(row.constellation, []).push((stroke[i - 1], stroke[i]))
+      figures.get_or_insert(name, []).push((stroke[i - 1], stroke[i]))
     }
   }
 

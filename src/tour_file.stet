@@ -1,5 +1,6 @@
 // A tour as JSON. Objects are saved by id or name, so that the star list can change.
 import json { Json }
+import unicode
 import ./catalog { Catalog }
 import ./input { Mistake }
 import ./search { Object }
@@ -40,8 +41,9 @@ fn look_up(wanted: Subject, catalog: Catalog) -> Object {
     :star(id) => :star(catalog.stars.find_where(star => star.id == id)
       else fail Mistake { message: "no star has the id {id}" })
     :constellation(name) => :constellation(
-      catalog.constellations.find_where(figure => figure.name == name)
-        else fail Mistake { message: "no constellation is called {name}" }
+      catalog.constellations.find_where(
+        figure => unicode.name_key(figure.name) == unicode.name_key(name)
+      ) else fail Mistake { message: "no constellation is called {name}" }
     )
   }
 }
