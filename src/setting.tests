@@ -16,6 +16,10 @@ test "a place that's unclear or off the globe is refused" {
   expect read_place(text) fails Mistake { .. }
 }
 
+test "minutes of arc aren't taken for more digits of the degrees" {
+  expect read_place("51.5N 0°07W") fails Mistake { .. }
+}
+
 test "the part of a time that's left out stays as it was" {
   expect time_read("19:30") == "2027-01-07 19:30 GMT"
   expect time_read("9:30") == "2027-01-07 09:30 GMT"
