@@ -20,6 +20,20 @@ test "minutes of arc aren't taken for more digits of the degrees" {
   expect read_place("51.5N 0°07W") fails Mistake { .. }
 }
 
+test "an angle in degrees and minutes is read rightly, or refused" {
+  (degrees, minutes) = (each(0, 5, 51), each(0, 7, 30))
+  angle = "{degrees}{each("°", "° ", ":", " ")}{minutes.zero_pad(each(1, 2))}{each("", "'", "°")}"
+  (letters, sign) = each((("N", "E"), 1.0), (("S", "W"), -1.0), (("", ""), 1.0))
+  wanted = sign * (F64(degrees) + F64(minutes) / 60.0)
+  found = if each(false, true) {
+    (read_place("{angle}{letters.0} 1") catch _ { return }).latitude
+  } else {
+    (read_place("1 {angle}{letters.1}") catch _ { return }).longitude
+  }
+
+  expect found.is_near(wanted, 1e-9)
+}
+
 test "the part of a time that's left out stays as it was" {
   expect time_read("19:30") == "2027-01-07 19:30 GMT"
   expect time_read("9:30") == "2027-01-07 09:30 GMT"
