@@ -24,7 +24,7 @@ pub fn Setting.to_room(self, dome: Dome) -> Matrix {
 
 // Reads a latitude and a longitude, as in "40.7, -74" or "40.7°N 74°W".
 pub fn read_place(text: Str) -> Place {
-  plain = text.replace(",", " ").replace("°", "").upper_ascii()
+  plain = text.replace(",", " ").upper_ascii()
   if plain.words().list() is [north, east]
       and signed(north, "N", "S") is some(y)
       and signed(east, "E", "W") is some(x) {
@@ -38,10 +38,12 @@ pub fn read_place(text: Str) -> Place {
 }
 
 fn signed(word: Str, positive: Str, negative: Str) -> F64? {
-  if word.starts_with("-") { return word.to_float() }
-  if word.strip_suffix(negative) is some(digits) { return -(try digits.to_float()) }
-  word.trim_suffix(positive).to_float()
+  if word.starts_with("-") { return read_degrees(word) }
+  if word.strip_suffix(negative) is some(digits) { return -(try read_degrees(digits)) }
+  read_degrees(word.trim_suffix(positive))
 }
+
+fn read_degrees(text: Str) -> F64? { text.trim_suffix("°").to_float() }
 
 pub fn place_text(place: Place) -> Text {
   north = if place.latitude < 0.0 { "S" } else { "N" }
