@@ -70,6 +70,13 @@ test "the place and the time can be given" {
   expect Stdout.out.contains("2027-06-01 12:00") and Stdout.out.contains("Canopus")
 }
 
+test "a date by itself opens on that evening" {
+  run_as_written()
+  Env.arguments = ["--time", "2027-06-01"]
+  Stdin.after(1s, "q")
+  expect main() == 0 and Stdout.out.contains("2027-06-01 21:00")
+}
+
 test "a place that isn't one is refused" {
   expect refusal(["--place", "95,0"]) == "sightline: a latitude is from -90 to 90"
 }
