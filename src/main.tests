@@ -77,6 +77,17 @@ test "a date by itself opens on that evening" {
   expect main() == 0 and Stdout.out.contains("2027-06-01 21:00")
 }
 
+test "the sky that it opens on doesn't depend on the time of day when it's started" {
+  run_as_written()
+  Env.arguments =
+    each([], ["--time", "2027-06-01"], ["--time", "19:30"], ["--time", "2027-06-01 19:30"])
+  options = cli.read<Options>("sightline")
+  _ = tasks.sleep(24h - Duration.from_ms(Clock.now().ms() % 86_400_000))
+  at_midnight = load(options).screen.app.setting
+  _ = tasks.sleep(each(1ms, 59s, 14h, 23h))
+  expect load(options).screen.app.setting == at_midnight
+}
+
 test "a place that isn't one is refused" {
   expect refusal(["--place", "95,0"]) == "sightline: a latitude is from -90 to 90"
 }
