@@ -24,6 +24,7 @@
 ## Other rules
 - Times are on the computer's clocks, whichever place is chosen, unless one is typed with an offset
   such as `+11:00`. A time that the clocks repeat means the first. Years run from 1 to 9998.
+- What's left out of `--time` is today's date, or 21:00. After `t`, it stays as it was.
 - A place is typed in decimal degrees. Degrees and minutes are refused.
 - Precession is allowed for. Refraction and the stars' own motions aren't.
 - A constellation's category is that of the visible star nearest to its middle. Its lines are checked

@@ -19,6 +19,9 @@ import ./tour { Stop, Tour }
 import ./tour_file
 import ./view { Screen }
 
+// The time of day that the chart opens on, unless another is given.
+const evening = "21:00"
+
 // A star chart on a tilted planetarium dome, which shows the seats that can see each object. It has
 // a sample sky and a sample theater, for when no files are given.
 data Options {
@@ -28,7 +31,7 @@ data Options {
   seats: cli.File?,      // the seats, as CSV: seat, x, y, z, facing, recline
   tour: cli.File?,       // where the tour is kept. Without this, it's printed at the end
   place: Text?,          // such as 40.7N,74W, if it isn't the dome's own
-  time: Text = "21:00",  // a date, a time of day or both, such as "2027-01-07 21:30"
+  time: Text = evening,  // a date, a time of day or both, such as "2027-01-07 21:30"
 } where (dome is none) == (seats is none), "--dome and --seats have to be given together"
 
 Options is cli.Cli
@@ -68,7 +71,8 @@ fn load(options: Options) -> State {
   theater = read_with(options.seats, samples.seats, text => Theater.read(dome, text))
   clocks = zone.local(system.time_zone()) catch e { fail Mistake { message: "{e}" } }
   place = if options.place is some(text) { setting.read_place(text) } else { dome.place }
-  time = setting.read_time(options.time, clocks, Clock.now())
+  tonight = setting.read_time(evening, clocks, Clock.now())
+  time = setting.read_time(options.time, clocks, tonight)
   no_tour = tour_file.write([], catalog)
   (stops, tour_as_read) = read_with(
     options.tour,
