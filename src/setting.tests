@@ -20,18 +20,23 @@ test "minutes of arc aren't taken for more digits of the degrees" {
   expect read_place("51.5N 0°07W") fails Mistake { .. }
 }
 
+fn angle_read(text: Str, is_latitude: Bool) -> F64? {
+  place = read_place(if is_latitude { "{text} 1" } else { "1 {text}" }) catch _ { return none }
+  if is_latitude { place.latitude } else { place.longitude }
+}
+
 test "an angle in degrees and minutes is read rightly, or refused" {
   (degrees, minutes) = (each(0, 5, 51), each(0, 7, 30))
   angle = "{degrees}{each("°", "° ", ":", " ")}{minutes.zero_pad(each(1, 2))}{each("", "'", "°")}"
   (letters, sign) = each((("N", "E"), 1.0), (("S", "W"), -1.0), (("", ""), 1.0))
-  wanted = sign * (F64(degrees) + F64(minutes) / 60.0)
-  found = if each(false, true) {
-    (read_place("{angle}{letters.0} 1") catch _ { return }).latitude
-  } else {
-    (read_place("1 {angle}{letters.1}") catch _ { return }).longitude
-  }
+  is_latitude = each(false, true)
+  letter = if is_latitude { letters.0 } else { letters.1 }
+  found = angle_read("{angle}{letter}", is_latitude)
+  expect found.map(read => read.is_near(sign * (F64(degrees) + F64(minutes) / 60.0), 1e-9))
+    else true
 
-  expect found.is_near(wanted, 1e-9)
+  // Without its minutes, it has to be read.
+  expect angle_read("{degrees}°{letter}", is_latitude) == sign * F64(degrees)
 }
 
 test "the part of a time that's left out stays as it was" {
