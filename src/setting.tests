@@ -52,6 +52,14 @@ test "a time that the clocks repeat is the first, and one that they skip is refu
   expect time_read("2027-03-28 01:30") == "the clocks skip that time"
 }
 
+test "a show's start and end aren't taken for a time and an offset" {
+  expect time_read("2027-01-07 21:30-22:00") == "no clocks are that far from UTC"
+}
+
+test "an hour of one digit can follow a date" {
+  expect time_read("2027-01-07 9:30") == "2027-01-07 09:30 GMT"
+}
+
 test "a time that isn't one is refused" {
   expect time_read(each("", "tonight", "2130", "25:00", "2027-02-30")).starts_with("write a date")
   expect time_read(each("0000-01-01", "9999-12-31 23:59")) == "the year has to be from 1 to 9998"
