@@ -60,6 +60,23 @@ test "an hour of one digit can follow a date" {
   expect time_read("2027-01-07 9:30") == "2027-01-07 09:30 GMT"
 }
 
+test "a time of day means the same after a date as by itself" {
+  clock = "{each(0..24).zero_pad(each(1, 2))}:{each("00", "30")}"
+  expect time_read("2027-01-07 {clock}") == time_read(clock)
+}
+
+test "an offset is read just if some clocks have it" {
+  hours = each(-23..=23)
+  offset = "{if hours < 0 { "-" } else { "+" }}{hours.abs().zero_pad(2)}:00"
+  expect time_read("2027-01-07 14:00{offset}")
+    == if -12 <= hours <= 14 {
+      time_text(Moment.from_seconds(1_799_330_400) - 1h * hours, Zone.new_utc())
+        .replace("UTC", "GMT")
+    } else {
+      "no clocks are that far from UTC"
+    }
+}
+
 test "a time that isn't one is refused" {
   expect time_read(each("", "tonight", "2130", "25:00", "2027-02-30")).starts_with("write a date")
   expect time_read(each("0000-01-01", "9999-12-31 23:59")) == "the year has to be from 1 to 9998"
