@@ -22,8 +22,9 @@
 8. Saving the tour never overwrites what someone else has saved.
 
 ## Other rules
-- Times are on the computer's clocks, whichever place is chosen, unless one is typed with an offset
-  such as `+11:00`. A time that the clocks repeat means the first. Years run from 1 to 9998.
+- Times are on the computer's clocks, whichever place is chosen, unless one is typed with a date and
+  an offset from -12:00 to +14:00, as in `2027-01-07 21:30+11:00`. A time that the clocks repeat means
+  the first. Years run from 1 to 9998.
 - What's left out of `--time` is today's date, or 21:00. After `t`, it stays as it was.
 - A place is typed in decimal degrees. Degrees and minutes are refused.
 - Precession is allowed for. Refraction and the stars' own motions aren't.

@@ -54,13 +54,20 @@ pub fn place_text(place: Place) -> Text {
 // Reads a date, a time of day or both, on the clocks of `clocks` unless it ends in an offset from
 // UTC. The part that's left out stays as it is at `current`.
 pub fn read_time(text: Str, clocks: Zone, current: Moment) -> ShowTime {
-  written = text.words().list().join("T")
+  // ISO 8601 needs two digits for the hour.
+  written =
+    text.words().map(word => if word.find(':') == 1 { "0{word}" } else { "{word}" }).join("T")
   shown = clocks.to_local(current)
   result = if time.Date.parse(written) is some(date) {
     clocks.to_moment(LocalTime { ..shown, date })
   } else if zone.parse("%H:%M", written) is some(parsed) {
     clocks.to_moment(LocalTime { ..shown, time: parsed.local_time().time })
   } else if written.contains(":") and zone.parse_iso8601(written) is some(parsed) {
+    // Otherwise the end of a span such as 21:30-22:00 would be taken for an offset.
+    if parsed.offset is some(seconds) and not (-12h <= Duration.from_seconds(seconds) <= 14h) {
+      fail Mistake { message: "no clocks are that far from UTC" }
+    }
+
     parsed.moment_in(clocks)
   } else {
     fail Mistake { message: "write a date, a time or both, such as 2027-01-07 21:30" }
