@@ -23,6 +23,13 @@ test "nothing typed lists everything, and nonsense nothing" {
   expect titles("xyzzy").is_empty()
 }
 
+test "the search opens on the constellations, and then the stars from the brightest" {
+  sky = sample_app().catalog.value
+  expect find(sky, each("", " "))
+    == List.filled_by(sky.constellations.size, i => Object.constellation(i))
+      + List.filled_by(sky.stars.size, i => Object.star(i))
+}
+
 table Spelling | text: Str       | figure: Int {
   usual        | "Boötes"        | 0
   shouted      | "BOÖTES"        | 0
