@@ -74,6 +74,7 @@ pub fn Object.arcs(self, catalog: Catalog) -> List<Arc> {
 
 // How well a name matches, where 0 is best, or none if it doesn't.
 fn rank(name: Str, wanted: Str) -> Int? {
+  if name.is_empty() { return none }
   key = unicode.name_key(name)
   if key == wanted { return 0 }
   if key.starts_with(wanted) { return 1 }
