@@ -109,6 +109,14 @@ test "at each zoom, just the stars in view that are bright enough are marked" (
   }
 }
 
+test "a constellation's name is all in capitals, accents too" {
+  var catalog = Catalog.read(samples.stars)
+  catalog.read_lines("constellation,stars\nBoötes,alf-Boo eps-Boo\n")
+  var app = app_with(catalog)
+  app.choose(search.find(catalog, "Arcturus")[0])
+  expect drawn(app).contains("BOÖTES")
+}
+
 test "Orion isn't mirrored: Betelgeuse is above and to the left of Rigel" {
   var app = sample_app()
   app.choose(search.find(app.catalog.value, "Orion")[0])
