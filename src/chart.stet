@@ -1,4 +1,5 @@
 // Draws the star chart.
+import unicode
 import extra/tui { Frame }
 import ./app { App }
 import ./camera { Lens, Zoom, cell_middle }
@@ -202,7 +203,7 @@ fn Chart.name_figures(edit self) {
     center = @to_room.apply(figure.center)
     if @app.object == :constellation(index) or not @shows(center) { continue }
     (column, row) = @cell(center) else continue
-    (name, ink) = (figure.name.upper_ascii(), @ink_at(center, :figure_name))
+    (name, ink) = (unicode.upper(figure.name), @ink_at(center, :figure_name))
     for shift in [0, -1, 1, -2, 2] {
       if @sheet.label(column, row + shift, name, ink, max_covered: 0) { break }
     }
