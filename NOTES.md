@@ -9,6 +9,14 @@
   where the seat faces.
 - **Can a constellation be comfortable?** Only if all of its stars and lines are, and its middle.
   It's hidden if all of its stars are, even where a stretch of line shows between them.
+- **Whose clocks is a time on?** Taken as the computer's, so 21:00 in London with Sydney chosen is
+  Sydney's morning sky. The place's own clocks would need its time zone to be given.
+- **Do heads, or shadows in the projector's light, count as obstructions?** Taken as no. A seat can
+  be called comfortable for a low star that the row in front would hide.
+- **May a CSV cell have a line break?** Taken as yes, for notes. The price is an exception to rule 7:
+  two stray quotes can still swallow a row if one of their rows is also short of cells. Refusing
+  every line break in a cell would end that.
+- **Should a search ignore accents?** Taken as no, so `bootes` doesn't find Boötes.
 
 ## Rules that must always hold
 1. An object is called comfortable for a seat only when nothing is in the way and it's within the
@@ -33,7 +41,8 @@
   may count as blocked.
 - Only the listed obstructions block a view. Other people's heads don't, and nor does anything block
   the projector's own light.
-- A seat's eyes have to be inside the dome or straight below its opening, 10 cm clear of its edge.
+- A seat's eyes have to be inside the dome, or below its opening along its tilted axis, 10 cm clear
+  of its edge.
 - Unknown columns are ignored in the stars and the lines. They're refused in the seats, as unknown
   fields are in the dome and the tour. A refused file or option exits with 2.
 - A quoted CSV cell that has a line break and as many commas as a row is refused, since two stray

@@ -89,8 +89,8 @@ pub fn Theater.read(take dome: Dome, seat_list: Str) -> Theater {
 // The direction from the dome's center to its top.
 pub fn Dome.pole(self) -> Vector { direction(0.0, 90.0 - @tilt) }
 
-// Whether an eye is inside the dome or straight below its opening. From anywhere else, the dome's
-// own edge could hide a part of it.
+// Whether an eye is inside the dome or below its opening, along its axis. From anywhere else, the
+// dome's own edge could hide a part of it.
 fn Dome.covers(self, eye: Vector) -> Bool {
   depth_below_rim = max(-eye.dot(@pole()), 0.0)
   (eye + @pole() * depth_below_rim).length() <= @radius - headroom
