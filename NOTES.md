@@ -1,18 +1,6 @@
 # Notes
 
 ## Open questions about the spec
-- **Is "comfortable" one of the categories?** Taken as no. The four categories say where the object
-  is, and comfort is judged apart from them, so a reclined seat can have it overhead and comfortable.
-- **Does the sky tilt with the dome?** Taken as yes: the horizon runs along the rim, and the zenith
-  is the top of the dome. A theater that keeps its horizon level would need another setting.
-- **Where does overhead begin?** Taken as 60° above level, and behind as more than 90° round from
-  where the seat faces.
-- **Can a constellation be comfortable?** Only if all of its stars and lines are, and its middle.
-  It's hidden if all of its stars are, even where a stretch of line shows between them.
-- **Whose clocks is a time on?** Taken as the computer's, so 21:00 in London with Sydney chosen is
-  Sydney's morning sky. The place's own clocks would need its time zone to be given.
-- **Do heads, or shadows in the projector's light, count as obstructions?** Taken as no. A seat can
-  be called comfortable for a low star that the row in front would hide.
 - **May a CSV cell have a line break?** Taken as yes, for notes. The price is an exception to rule 7:
   two stray quotes can still swallow a row if one of their rows is also short of cells. Refusing
   every line break in a cell would end that.
@@ -25,11 +13,18 @@
 3. Panning across the top of the dome or the compass seam never tears a constellation.
 4. Stars are where they'd really be at the chosen place and time, and the sky is never mirrored.
 5. Searching for an object puts it in the middle of the chart.
-6. Zooming in never takes a star in view away, and fainter stars and names come in as it goes on.
+6. Zooming in never takes a star in view away, except that two stars that come to share a cell show
+   as the brighter. Fainter stars and names come in as it goes on.
 7. A mistake in a file is reported. No seat, star or obstruction is silently left out.
 8. Saving the tour never overwrites what someone else has saved.
 
 ## Other rules
+- Comfort is judged apart from the four categories, so a reclined seat can have an object overhead
+  and comfortable.
+- The horizon runs along the dome's rim, and the zenith is the top of the dome.
+- Overhead begins at 60° above level, and behind beyond 90° round from where the seat faces.
+- A constellation is comfortable only as a whole: all of its stars and lines, and its middle. It's
+  hidden when all of its stars are, even where a stretch of line shows between them.
 - Times are on the computer's clocks, whichever place is chosen, unless one is typed with a date and
   an offset from -12:00 to +14:00, as in `2027-01-07 21:30+11:00`. A time that the clocks repeat means
   the first. Years run from 1 to 9998.
