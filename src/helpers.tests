@@ -27,6 +27,14 @@ pub fn sample_catalog() -> Catalog {
   catalog
 }
 
+// Lines for the sample's stars, whose rows don't agree on an accent.
+pub const mixed_bootes = """
+  constellation,stars
+  Boötes,del-Boo bet-Boo gam-Boo
+  Bootes,eta-Boo alf-Boo eps-Boo del-Boo
+  Bootes,gam-Boo rho-Boo alf-Boo
+  """
+
 pub fn app_with(catalog: Catalog, dome: Dome = Dome.read(samples.dome)) -> App {
   theater = Theater.read(dome, samples.seats)
   time = Moment.from_seconds(1_799_355_600)

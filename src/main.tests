@@ -106,6 +106,20 @@ test "the tour is saved as it changes, and is there the next time" {
   expect saved.contains("alf-Lyr") and saved.contains("Orion")
 }
 
+test "a tour still opens once the lines have given its constellation an accent" {
+  run_as_written()
+  Env.arguments = ["--tour", "show.json"]
+  Stdin.after(1s, "/{each("boötes", "boo\u{308}tes")}\rm")
+  Stdin.after(2s, "\x03")
+  _ = main()
+  expect io.exists("show.json") and io.read_text("show.json").contains(`"Bootes"`)
+
+  io.save("l.csv", helpers.mixed_bootes)
+  Env.arguments = ["--tour", "show.json", "--lines", "l.csv"]
+  app = load(cli.read<Options>("sightline")).screen.app
+  expect app.tour.stops.map(stop => stop.object.title(app.catalog.value)) == ["Boötes"]
+}
+
 test "with no file, the tour is printed at the end" {
   run_as_written()
   Stdin.after(1s, "/vega\rmq")

@@ -13,6 +13,13 @@ test "an exact name comes first, then names that begin with it, then the rest" {
   expect titles("galaxy")[0] == "Andromeda Galaxy"
 }
 
+test "a name is found without its accents, and the one that has them as typed comes first" {
+  sky = Catalog.read("id,name,ra,dec,mag\na,Mirá,0,0,2\nb,Mira,1,0,5\nc,Mirach,2,0,1\n")
+  expect find(sky, "mira").map(star => star.title(sky)) == ["Mira", "Mirá", "Mirach"]
+  expect find(sky, each("mirá", "MIRA\u{301}")).map(star => star.title(sky))
+    == ["Mirá", "Mira", "Mirach"]
+}
+
 test "an id finds a star, with a name or without" {
   expect titles("alf-lyr") == ["Vega"] and titles("m31") == ["Andromeda Galaxy"]
   expect titles("sig-ori") == ["sig-Ori"]

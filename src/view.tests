@@ -1,5 +1,5 @@
 // A Session runs the view with no terminal.
-import ./helpers { app_with, sample_app, sample_catalog }
+import ./helpers { app_with, mixed_bootes, sample_app, sample_catalog }
 import ./samples
 import ./sightline { Sight }
 import ./theater { Dome, Neck }
@@ -312,4 +312,15 @@ test "no keys make it panic, on a screen of any size" (keys: List<u8>, columns: 
   }
 
   _ = type_keys(edit screen, typed, (columns % 100, rows % 40))
+}
+
+test "Boötes isn't comfortable while Arcturus is down, though its rows differ in an accent" {
+  var catalog = sample_catalog()
+  catalog.read_lines(mixed_bootes)
+  var screen = Screen(app_with(catalog))
+  listed = type_keys(edit screen, ">>[[[[[[[[[/{each("boötes", "bootes", "BOOTES")}")
+  expect listed.starts_with("2027-01-07 23:00") and listed.contains("front NE 45°")
+  expect screen.matches.value == [:constellation(0)] and listed.contains("│Boötes ")
+  expect counts_on(type_keys(edit screen, "\r")) == [92, 0, 0, 0]
+  expect audience.total(screen.app.sights()).comfortable == 0
 }
