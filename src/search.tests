@@ -41,8 +41,11 @@ table Spelling | text: Str       | figure: Int {
   usual        | "Boötes"        | 0
   shouted      | "BOÖTES"        | 0
   decomposed   | "Boo\u{308}tes" | 0
+  plain        | "Bootes"        | 0
+  misplaced    | "BÖOTÉS"        | 0
   other        | "Lyra"          | 1
   other_lower  | "lyra"          | 1
+  other_long   | "Lȳra"          | 1
 }
 
 test "however its rows spell a name, a search or a saved tour finds every line of it" {
@@ -54,7 +57,99 @@ test "however its rows spell a name, a search or a saved tour finds every line o
     found = find(sky, row.text)
     expect found is [:constellation(i)]
       and sky.constellations[i].lines.size == rows.count(other => other.figure == row.figure)
+    expect found[0].title(sky) == rows.first_where(other => other.figure == row.figure)?.text
     saved = tour_file.write([stop], sky).replace(sky.constellations[0].name, row.text)
     expect tour_file.read(saved, sky).map(read => read.object) == found
   }
+}
+
+test "every Latin letter with marks is its plain letter, however it's stored" {
+  for code in 0xc0..0x1f00 {
+    letter = Char.of(u32(code)) else panic("these are all characters")
+    parts = unicode.nfd("{letter}")
+    if not parts[0].is_letter() { continue }
+    var sky = Catalog.read("id,ra,dec,mag\n1,0,0,1\n2,1,0,1\n")
+    names = ["x{letter}x", "x{parts}x", "x{parts[..1]}x"]
+    sky.read_lines("constellation,stars\n" + names.map(name => "{name},1 2\n").join(""))
+    expect sky.constellations.size == 1
+    for name in names { expect find(sky, name) == [:constellation(0)] }
+  }
+}
+
+// `lower` is the letter apart from its case and how it's stored, and `bare` has no accent either.
+table Letter | text: Str  | lower: Str | bare: Str {
+  a          | "a"        | "a"        | "a"
+  capital_a  | "A"        | "a"        | "a"
+  long_a     | "Ā"        | "ā"        | "a"
+  a_and_mark | "a\u{304}" | "ā"        | "a"
+  n          | "n"        | "n"        | "n"
+  tilde_n    | "ñ"        | "ñ"        | "n"
+}
+
+type Letters = List<Letter> where 1 <= it.size <= 3
+
+fn written(name: [Letter]) -> Text { name.map(letter => letter.text).join("") }
+
+// The whole name with its accents as typed, the whole name, its beginning, and any other part.
+fn plain_rank(name: [Letter], typed: [Letter]) -> Int? {
+  (whole, part) =
+    (name.map(letter => letter.bare).join(""), typed.map(letter => letter.bare).join(""))
+  [
+    name.map(letter => letter.lower) == typed.map(letter => letter.lower),
+    whole == part,
+    whole.starts_with(part),
+    whole.contains(part),
+  ].find(true)
+}
+
+test "a search lists just the names that match, in their order" (names: List<Letters>) {
+  var stars = "id,name,ra,dec,mag\n0,,0,0,0\n"
+  for i, name in names { stars.add("{i + 1},{written(name)},0,0,{i + 1}\n") }
+  sky = Catalog.read(stars)
+  for typed in names {
+    var wanted = List<Object>()
+    for place in 0..4 {
+      for i, name in names {
+        if plain_rank(name, typed) == place { wanted.push(:star(i + 1)) }
+      }
+    }
+
+    expect find(sky, written(typed)) == wanted
+  }
+}
+
+test "what matches apart from its capitals matches apart from its accents too" {
+  pieces = [
+    "ß",
+    "ss",
+    "ﬁ",
+    "İ",
+    "ᾳ",
+    "ς",
+    "Ɫ",
+    "и",
+    "\u{306}",
+    "\u{301}",
+    "한",
+    "\u{1112}\u{1161}",
+    " ",
+  ]
+  name = "1{pieces[each(0..pieces.size)]}{pieces[each(0..pieces.size)]}"
+  sky = Catalog.read("id,name,ra,dec,mag\n0,{name},0,0,0\n")
+  for piece in pieces {
+    for typed in [piece, unicode.upper(piece), unicode.lower(piece), name] {
+      if unicode.name_key(name).contains(unicode.name_key(typed)) {
+        expect find(sky, typed) == [:star(0)]
+      }
+    }
+  }
+}
+
+test "ids that differ in an accent are two stars, in the lines and in a tour" {
+  var sky = Catalog.read("id,ra,dec,mag\né,0,0,1\ne,1,0,2\n")
+  sky.read_lines("constellation,stars\nBar,e é\n")
+  expect sky.constellations[0].lines == [(1, 0)]
+  expect find(sky, "e") == [:star(1), :star(0)]
+  stops = [Stop { object: :star(each(0, 1)), setting: sample_app().setting }]
+  expect tour_file.read(tour_file.write(stops, sky), sky) == stops
 }
