@@ -4,7 +4,6 @@
 - **May a CSV cell have a line break?** Taken as yes, for notes. The price is an exception to rule 7:
   two stray quotes can still swallow a row if one of their rows is also short of cells. Refusing
   every line break in a cell would end that.
-- **Should a search ignore accents?** Taken as no, so `bootes` doesn't find Boötes.
 
 ## Rules that must always hold
 1. An object is called comfortable for a seat only when nothing is in the way and it's within the
@@ -17,6 +16,8 @@
    as the brighter. Fainter stars and names come in as it goes on.
 7. A mistake in a file is reported. No seat, star or obstruction is silently left out.
 8. Saving the tour never overwrites what someone else has saved.
+9. However a constellation's name is accented or capitalized, she finds all of it, and its verdicts
+   are about all of it.
 
 ## Other rules
 - Comfort is judged apart from the four categories, so a reclined seat can have an object overhead
@@ -42,7 +43,9 @@
   fields are in the dome and the tour. A refused file or option exits with 2.
 - A quoted CSV cell that has a line break and as many commas as a row is refused, since two stray
   quotes may have swallowed a row.
-- Rows of the lines whose names differ only in capitals make one constellation. Stars' ids are exact.
+- A search lists matches of the whole name, first those whose accents are as typed, then names that
+  begin with the text, then the rest. Among equals, constellations come first, then brighter stars.
+- Seats' names are compared without their capitals, but their accents count.
 - `--stars` without `--lines` has no constellations. `--dome` and `--seats` go together.
 - What's below the horizon is drawn in gray, except at the widest zoom and from a seat.
 - A chart under 30 rows tall has the stars and names of the next wider zoom. The closest has them all.

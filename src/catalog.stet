@@ -1,5 +1,6 @@
 // The star list and the constellation lines.
 import csv
+import text_search
 import unicode
 import ./geometry { Vector, angle_between }
 import ./input { Mistake, mistake_at }
@@ -28,6 +29,10 @@ pub spec fn Constellation.is_whole(self, star_count: Int) -> Bool {
       star < star_count and any line in @lines { line.0 == star or line.1 == star }
     }
 }
+
+// What the names of stars and constellations are compared by: it has no capitals and no accents.
+// `fold` alone would keep the spaces at the ends, and some rare capitals.
+pub fn name_key(name: Str) -> Text { text_search.fold(unicode.name_key(name)) }
 
 type Hours = F64 where 0.0 <= it <= 24.0, "must be in hours, from 0 to 24"
 type Magnitude = F64 where it.is_finite(), "must be a number"
@@ -66,7 +71,7 @@ pub fn Catalog.read_lines(edit self, text: Str) {
   for index, star in @stars { by_id[star.id] = index }
 
   for (line, row) in input.rows<LineRow>(text) {
-    name = spellings.get_or_insert(unicode.name_key(row.constellation), row.constellation)
+    name = spellings.get_or_insert(name_key(row.constellation), row.constellation)
     var stroke = List<Size>()
     for id in row.stars.words() {
       stroke.push(by_id.get(id) else fail mistake_at(line, "no star has the id {id}"))

@@ -1,6 +1,6 @@
 // The objects that can be searched for, and finding them by name.
 import unicode
-import ./catalog { Catalog }
+import ./catalog { Catalog, name_key }
 import ./geometry { Arc, Vector }
 
 // A position in one of the catalog's two lists.
@@ -72,26 +72,30 @@ pub fn Object.arcs(self, catalog: Catalog) -> List<Arc> {
   arcs
 }
 
-// How well a name matches, where 0 is best, or none if it doesn't.
-fn rank(name: Str, wanted: Str) -> Int? {
+// How well a name matches, where 0 is best, or none if it doesn't. `wanted` is the key of `typed`.
+fn rank(name: Str, typed: Str, wanted: Str) -> Int? {
   if name.is_empty() { return none }
-  key = unicode.name_key(name)
-  if key == wanted { return 0 }
-  if key.starts_with(wanted) { return 1 }
-  if key.contains(wanted) { 2 } else { none }
+  key = name_key(name)
+  if key == wanted {
+    return if unicode.name_key(name) == unicode.name_key(typed) { 0 } else { 1 }
+  }
+
+  if key.starts_with(wanted) { return 2 }
+  if key.contains(wanted) { 3 } else { none }
 }
 
-// Returns the objects whose name or id has the typed text in it, with exact matches first. Among
-// equals, constellations come first and then the brighter stars.
+// Returns the objects whose name or id has the typed text in it, with whole names first, and
+// of those the ones whose accents are as typed. Among equals, constellations come first and then
+// the brighter stars.
 pub fn find(catalog: Catalog, typed: Str) -> List<Object> {
-  wanted = unicode.name_key(typed)
+  wanted = name_key(typed)
   var found = List<(Int, Object)>()
   for i, figure in catalog.constellations {
-    if rank(figure.name, wanted) is some(place) { found.push((place, :constellation(i))) }
+    if rank(figure.name, typed, wanted) is some(place) { found.push((place, :constellation(i))) }
   }
 
   for i, star in catalog.stars {
-    ranks = [star.name, star.id].filter_map(name => rank(name, wanted))
+    ranks = [star.name, star.id].filter_map(name => rank(name, typed, wanted))
     if ranks.min() is some(place) { found.push((place, :star(i))) }
   }
 

@@ -118,6 +118,10 @@ test "a search lists just the names that match, in their order" (names: List<Let
   }
 }
 
+test "letters that aren't a letter and a mark are treated as README.md says" {
+  expect name_key("Ø ł đ Æ œ ß Þ Й ’ –") == "o l d ae oe ss þ й ' -"
+}
+
 test "what matches apart from its capitals matches apart from its accents too" {
   pieces = [
     "ß",

@@ -34,6 +34,10 @@ test "a mistake in the seats is reported" {
   expect problem_with(samples.dome, "A1,0,,0,0,0\n").contains("line 2")
 }
 
+test "seats whose names differ in an accent are two seats" {
+  expect problem_with(samples.dome, "A1,0,0,0,,\nÄ1,1,0,0,,\n") == "none"
+}
+
 test "a mistake in the dome is reported" {
   expect problem_with(samples.dome.replace("obstructions", "obstacles"))
     == "line 7: the name at column 3 isn't allowed here"

@@ -1,7 +1,6 @@
 // A tour as JSON. Objects are saved by id or name, so that the star list can change.
 import json { Json }
-import unicode
-import ./catalog { Catalog }
+import ./catalog { Catalog, name_key }
 import ./input { Mistake }
 import ./search { Object }
 import ./setting { Setting }
@@ -41,9 +40,8 @@ fn look_up(wanted: Subject, catalog: Catalog) -> Object {
     :star(id) => :star(catalog.stars.find_where(star => star.id == id)
       else fail Mistake { message: "no star has the id {id}" })
     :constellation(name) => :constellation(
-      catalog.constellations.find_where(
-        figure => unicode.name_key(figure.name) == unicode.name_key(name)
-      ) else fail Mistake { message: "no constellation is called {name}" }
+      catalog.constellations.find_where(figure => name_key(figure.name) == name_key(name))
+        else fail Mistake { message: "no constellation is called {name}" }
     )
   }
 }
