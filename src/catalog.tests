@@ -24,6 +24,12 @@ test "a spreadsheet's habits are accepted" {
   expect angle_between(catalog.stars[0].position, geometry.y_axis) < 1e-9
 }
 
+test "commas and doubled quotes can be quoted" {
+  lines = ["id,name,ra,dec,mag,notes", `r,"Rigel, the ""foot""",5.242,-8.20,0.1,"a,b,c,d,e,f"`, ""]
+  catalog = Catalog.read(lines.join(each("\n", "\r\n")))
+  expect catalog.stars.map(star => star.name) == [`Rigel, the "foot"`]
+}
+
 test "rows with one name make one constellation" {
   var catalog = Catalog.read(three_stars)
   catalog.read_lines("constellation,stars\nKite,a b c\nBar,a b\nKite,c a\n")

@@ -43,6 +43,7 @@ test "it says so if there's no terminal" {
 
 fn refusal(arguments: List<Text>) -> Text {
   Env.arguments = arguments
+  Stdin.after(1s, "q")  // This ends a run that should have been refused.
   expect main() == 2 and Stdout.out.is_empty()
   Log.lines.join("\n")
 }
@@ -51,6 +52,44 @@ test "a mistake in a file is reported with the file and the line" {
   run_as_written()
   io.save("s.csv", "id,ra,dec,mag\na,1,1,1\na,2,2,2\n")
   expect refusal(["--stars", "s.csv"]) == "sightline: s.csv: line 3: the id a is used twice"
+}
+
+const stray_quote = "a quote may be stray, since a cell isn't closed before the line break"
+
+test "two stray quotes don't lose a seat" {
+  run_as_written()
+  io.save("d.json", samples.dome)
+  io.save(
+    "s.csv",
+    """
+      seat,x,y,z,facing,recline
+      A1,-1,2,-1.5,0,30
+      "A2,0,2,-1.5,0
+      A3",1,2,-1.5,0,30
+      A4,2,2,-1.5,0,30
+      """,
+  )
+  expect refusal(["--dome", "d.json", "--seats", "s.csv"])
+    == "sightline: s.csv: line 3: {stray_quote}"
+}
+
+test "two stray quotes don't lose a star, and a note of two lines is refused too" {
+  run_as_written()
+  ditto_marks = """
+    id,name,ra,dec,mag,color,notes
+    r,Rigel,5.242,-8.20,0.1,"
+    s,Sirius,6.752,-16.72,-1.5,",bright
+    v,Vega,18.616,38.78,0.0,white,
+    """
+  long_note = "id,name,ra,dec,mag,notes\nr,Rigel,5.242,-8.20,0.1,\"blue\nsupergiant\"\n"
+  io.save("s.csv", each(ditto_marks, long_note))
+  expect refusal(["--stars", "s.csv"]) == "sightline: s.csv: line 2: {stray_quote}"
+}
+
+test "two stray quotes don't lose a line of a constellation" {
+  run_as_written()
+  io.save("l.csv", "constellation,stars,note\nA,alf-Boo eps-Boo,\"\nB,alf-Ori bet-Ori\"\n")
+  expect refusal(["--lines", "l.csv"]) == "sightline: l.csv: line 2: {stray_quote}"
 }
 
 test "a missing file is reported" {
