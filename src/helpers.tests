@@ -27,6 +27,8 @@ pub fn sample_catalog() -> Catalog {
   catalog
 }
 
+pub const stray_quote = "a quote may be stray, since a cell isn't closed before the line break"
+
 // Lines for the sample's stars, whose rows don't agree on an accent.
 pub const mixed_bootes = """
   constellation,stars

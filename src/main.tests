@@ -4,7 +4,7 @@ import sockets { FakeSignals }
 import system { FakeDisk, FakeEnv, FakeLog, FakeStdin, FakeStdout }
 import tasks
 import unix { FakeTerminal }
-import ./helpers
+import ./helpers { stray_quote }
 
 with Env = FakeEnv.new(),
   Fs, Disk = FakeDisk.new(),
@@ -53,8 +53,6 @@ test "a mistake in a file is reported with the file and the line" {
   io.save("s.csv", "id,ra,dec,mag\na,1,1,1\na,2,2,2\n")
   expect refusal(["--stars", "s.csv"]) == "sightline: s.csv: line 3: the id a is used twice"
 }
-
-const stray_quote = "a quote may be stray, since a cell isn't closed before the line break"
 
 test "two stray quotes don't lose a seat" {
   run_as_written()
