@@ -1,9 +1,7 @@
 # Notes
 
 ## Open questions about the spec
-- **May a CSV cell have a line break?** Taken as yes, for notes. The price is an exception to rule 7:
-  two stray quotes can still swallow a row if one of their rows is also short of cells. Refusing
-  every line break in a cell would end that.
+None.
 
 ## Rules that must always hold
 1. An object is called comfortable for a seat only when nothing is in the way and it's within the
@@ -14,7 +12,8 @@
 5. Searching for an object puts it in the middle of the chart.
 6. Zooming in never takes a star in view away, except that two stars that come to share a cell show
    as the brighter. Fainter stars and names come in as it goes on.
-7. A mistake in a file is reported. No seat, star or obstruction is silently left out.
+7. A mistake in a file is reported. Every row of a file is loaded, or the file is refused, and stray
+   quotes are no exception. No seat, star or obstruction is silently left out.
 8. Saving the tour never overwrites what someone else has saved.
 9. However a constellation's name is accented or capitalized, she finds all of it, and its verdicts
    are about all of it.
@@ -41,8 +40,8 @@
   of its edge.
 - Unknown columns are ignored in the stars and the lines. They're refused in the seats, as unknown
   fields are in the dome and the tour. A refused file or option exits with 2.
-- A quoted CSV cell that has a line break and as many commas as a row is refused, since two stray
-  quotes may have swallowed a row.
+- A line break in a quoted CSV cell is an LF or a CR. It's reported ahead of the mistakes in other
+  rows, at the line where its row begins, and so is a quote that's never closed.
 - A search lists matches of the whole name, first those whose accents are as typed, then names that
   begin with the text, then the rest. Among equals, constellations come first, then brighter stars.
 - Seats' names are compared without their capitals, but their accents count.

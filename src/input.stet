@@ -10,11 +10,22 @@ pub fn mistake_at(line: Int, message: Str) -> Mistake {
   Mistake { message: "line {line}: {message}" }
 }
 
-// Two stray quotes in one column, such as ditto marks, are valid CSV, and make one cell of all
-// that's between them. That cell has a line break, and a whole row's commas.
-fn check_not_run_on(row: [Text], line: Int) {
-  if row.any(cell => cell.has('\n') and cell.count(",") >= row.size - 1) {
-    fail mistake_at(line, "a quoted cell seems to have run on into the next row")
+// Whether a row that begins with this line is still inside quotes at its first CR, or at the end of
+// the line. Any other mistake in it is left for the reading of the whole file to report.
+fn has_line_break(line: Str) -> Bool {
+  if not line.has('"') { return false }
+  _ = csv.rows(line.cut('\r').0, ',') catch e { return e.kind == :unclosed_quote }
+  false
+}
+
+// Two stray quotes, such as ditto marks, are valid CSV, and make one cell of all the rows between
+// them. So each row has to keep to one line.
+fn check_one_line_each(text: Str) {
+  if text.lines().find_where(has_line_break) is some(index) {
+    fail mistake_at(
+      index + 1,
+      "a quote may be stray, since a cell isn't closed before the line break",
+    )
   }
 }
 
@@ -25,12 +36,12 @@ pub fn rows<T: csv.Csv + Owned>(
   optional: [Str] = [],
   is_strict: Bool = false,
 ) -> List<(Int, T)> {
+  check_one_line_each(text)
   options = csv.RecordOptions { allow_missing: optional, trim_cells: true }
   var found = List<(Int, T)>()
   {
     var reader = csv.named_reader(text, ',')
     reader.rename_columns(name => name.trim().lower_ascii())
-    check_not_run_on(reader.names, 1)
     known = csv.column_names<T>()
     if is_strict and reader.names.first_where(name => not known.has(name)) is some(name) {
       fail Mistake { message: "the column \"{name}\" isn't one of {known.join(", ")}" }
@@ -44,8 +55,6 @@ pub fn rows<T: csv.Csv + Owned>(
     }
 
     while reader.next() {
-      check_not_run_on(reader.row, reader.line)
-
       // A spreadsheet saves a blank row as commas.
       if reader.row.all(cell => cell.is_blank()) { continue }
       found.push((reader.line, reader.decode<T>(options)))

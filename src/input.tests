@@ -8,14 +8,15 @@ fn ids_in(text: Str) -> Text {
 }
 
 test "two ditto marks don't swallow the rows from one to the other" {
-  message = "a quoted cell seems to have run on into the next row"
-  expect ids_in("id,note\na,bright\nb,\"\nc,\"\nd,faint\n") == "line 3: {message}"
-  expect ids_in("id,note\n\"a,\nb\",\n") == "line 2: {message}"
-  expect ids_in("id,\"remark\na,5\"\nb,\n") == "line 1: {message}"
+  expect ids_in("id,note\na,bright\nb,\"\nc,\"\nd,faint\n") == "line 3: {stray_quote}"
+  expect ids_in("id,note\n\"a,\nb\",\n") == "line 2: {stray_quote}"
+  expect ids_in("id,\"remark\na,5\"\nb,\n") == "line 1: {stray_quote}"
 }
 
-test "a note can have commas, or several lines" {
-  expect ids_in("id,note\na,\"red, double, near\"\nb,\"red\ndouble\"\nc,\n") == "a b c"
+test "a note can have commas, but not several lines" {
+  expect ids_in("id,note\na,\"red, double, near\"\nb,\"red double\"\nc,\n") == "a b c"
+  expect ids_in("id,note\na,\"red, double, near\"\nb,\"red\ndouble\"\nc,\n")
+    == "line 3: {stray_quote}"
 }
 
 test "a column that's needed is asked for, even if there are no rows" {
@@ -29,7 +30,7 @@ table Typed  | text: Str       | is_sound: Bool {
   word       | "red"           | true
   hash       | "# red"         | true
   quoted     | `"red, double"` | true
-  two_lines  | "\"red\nnear\"" | true
+  two_lines  | "\"red\nnear\"" | false
   ditto      | `"`             | false
   opened     | `"red`          | false
   seconds    | `5"`            | false
