@@ -238,6 +238,34 @@ test "whatever someone else saves, and whenever, it stays, and her own stops are
   expect is_printed == (delay < 4s) and (code == 1) == (delay < 4s)
 }
 
+test "an earlier version of her tour that someone puts back isn't overwritten" {
+  run_as_written()
+  Env.arguments = ["--tour", "show.json"]
+  Stdin.after(1s, "/orion\rm")
+  Stdin.after(3s, "/sirius\rm")
+  Stdin.after(5s, "/vega\rm")
+  Stdin.after(7s, "q")
+  (code, kept) = tasks.all(
+    () => main(),
+    () => {
+      _ = tasks.sleep(2s)
+      earlier = io.read_text("show.json")
+      _ = tasks.sleep(2s)
+      expect io.read_text("show.json").contains("alf-CMa")
+      io.save("show.json", earlier)
+      expect not Stdout.out.contains("isn't saved")
+      _ = tasks.sleep(2s)
+      expect Stdout.out.contains("isn't saved")
+      earlier
+    },
+  )
+
+  expect code == 1 and io.read_text("show.json") == kept
+  sky = helpers.sample_catalog()
+  expect tour_file.read(kept, sky).map(stop => stop.object.title(sky)) == ["Orion"]
+  expect [`"Orion"`, `"alf-CMa"`, `"alf-Lyr"`].all(stop => Stdout.out.contains(stop))
+}
+
 // A run that has found no tour in its file, and has added a stop for this star.
 fn run_with_stop(star: Size) -> State {
   var app = helpers.sample_app()
