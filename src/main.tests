@@ -295,3 +295,15 @@ test "a save of her own that failed isn't taken for someone else's" {
   save_tour(edit state, "show.json")
   expect state.is_saved and io.read_text("show.json") == tour_text(state.screen.app)
 }
+
+test "a tour that she was kept from saving isn't hers to overwrite when someone else saves it" {
+  run_as_written()
+  var state = run_with_stop(0)
+  io.save("show.json", "half an edit")
+  save_tour(edit state, "show.json")
+  theirs = tour_text(state.screen.app)
+  io.save("show.json", theirs)
+  state.screen = run_with_stop(1).screen
+  save_tour(edit state, "show.json")
+  expect not state.is_saved and io.read_text("show.json") == theirs
+}
