@@ -307,3 +307,74 @@ test "a tour that she was kept from saving isn't hers to overwrite when someone 
   save_tour(edit state, "show.json")
   expect not state.is_saved and io.read_text("show.json") == theirs
 }
+
+// Three tours whose texts are of one size, and differ only in their last stop.
+type Version = a | b | c
+type Move = she_saves(Version) | her_disk_is_full(Version) | they_save(Version) | they_delete
+
+// Starts a run on a file that holds the tour `a`, and checks the file after each of her saves.
+fn check_moves(moves: [Move]) {
+  io.save("s.csv", "id,ra,dec,mag\na,0,0,1\nb,1,0,2\nc,2,0,3\n")
+  Env.arguments = ["--stars", "s.csv"]
+  apps = Version.all.map(version => {
+    var app = load(cli.read<Options>("sightline")).screen.app
+    app.tour = Tour([0, Int(version)].map(i => Stop { object: :star(i), setting: app.setting }))
+    app
+  })
+
+  texts = apps.map(app => tour_text(app))
+  io.save("show.json", texts[0])
+  Env.arguments = ["--stars", "s.csv", "--tour", "show.json"]
+  var state = load(cli.read<Options>("sightline"))
+
+  // `last_seen` is what she last read or saved. A save that her disk failed may have happened, for
+  // all that she can tell, so that text is `in_doubt` until the next good save.
+  var held: Version? = :a, last_seen: Version = :a, in_doubt = List<Version>()
+  for move in moves {
+    match move {
+      :they_save(version) => {
+        io.save("show.json", texts[Int(version)])
+        held = version
+      }
+      :they_delete => {
+        io.remove("show.json")
+        held = none
+      }
+      :she_saves(version) | :her_disk_is_full(version) => {
+        has_room = move is :she_saves(_)
+        state.screen = Screen(apps[Int(version)])
+        if not has_room { Disk.free_bytes = 0 }
+        save_tour(edit state, "show.json")
+        Disk.free_bytes = 1_000_000
+
+        is_theirs = held is some(found) and found != last_seen and found != version
+        if is_theirs and not in_doubt.any(tried => held == tried) { expect not state.is_saved }
+        if has_room and not is_theirs { expect state.is_saved }
+        expect state.is_saved == state.screen.warning.is_empty()
+        if state.is_saved {
+          (held, last_seen, in_doubt) = (version, version, [])
+        } else if not has_room {
+          in_doubt.push(version)
+        }
+
+        expect Fs.files.get("show.json") == held.map(found => copy texts[Int(found)].bytes)
+      }
+    }
+  }
+}
+
+test "she saves just when nobody else has, whatever each of them did before" (moves: List<Move>) {
+  run_as_written()
+  check_moves(moves)
+}
+
+test "that goes for any version that they save after any two of her saves" {
+  run_as_written()
+  hers = List.filled_by(2, _ => {
+    version = each(Version.all)
+    each(Move.she_saves(version), :her_disk_is_full(version))
+  })
+
+  before: List<Move> = each([], [:they_save(:b)], [:they_delete])
+  check_moves(before + hers + [:they_save(each(Version.all)), :she_saves(each(Version.all))])
+}
