@@ -56,4 +56,6 @@ None.
 - Where seats share a cell of the plan, it shows the one that's worst off, and the plan says so.
 - Each stop of a tour keeps its own place, time and front. If the tour can't be saved, the screen
   says so, and it's printed at the end with exit code 1. That includes a file that another run
-  or an editor has changed since it was read, which is left as it is. The two tours aren't merged.
+  or an editor has changed since it was read, which is left as it is, even if it holds an earlier
+  version of her own. The two tours aren't merged. A write that the disk failed may still have
+  happened, so that tour counts as her own until the next good save.

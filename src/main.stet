@@ -92,12 +92,15 @@ fn tour_text(app: App) -> Text { tour_file.write(app.tour.stops, app.catalog.val
 fn save_tour(edit state: State, path: Path) {
   text = tour_text(state.screen.app)
   (state.tried, state.is_saved) = (state.screen.app.tour.stops, false)
-  _ = state.own_texts.push_unique(text)
   io.update(path, wait: time_for_turn, found => {
-    if found is some(bytes) and not state.own_texts.any(own => own.bytes == bytes) {
+    if found is some(bytes)
+        and bytes != text.bytes
+        and not state.own_texts.any(own => own.bytes == bytes) {
       fail ChangedElsewhere {}
     }
 
+    // A text becomes her own only here, where it may reach the file.
+    _ = state.own_texts.push_unique(text)
     copy text.bytes
   }) catch e {
     state.screen.warning = match e {
