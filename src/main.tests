@@ -342,7 +342,9 @@ fn check_moves(moves: [Move]) {
       }
       :she_saves(version) | :her_disk_is_full(version) => {
         has_room = move is :she_saves(_)
+        warning = state.screen.warning
         state.screen = Screen(apps[Int(version)])
+        state.screen.warning = warning
         if not has_room { Disk.free_bytes = 0 }
         save_tour(edit state, "show.json")
         Disk.free_bytes = 1_000_000
