@@ -1,6 +1,6 @@
 import random
-import ./geometry { cos, direction, sin, vector }
-import ./helpers { any_direction, sample_theater }
+import ./geometry { angle_between, cos, direction, sin, vector }
+import ./helpers { any_direction, between, sample_theater }
 import ./obstruction { Obstruction, Sphere }
 import ./sky { Place }
 
@@ -82,7 +82,7 @@ test "turning and raising the head by its angles points it at the spot" (seed: u
   crown = direction(seat.facing, seat.recline + 90.0)
   turned = rest * cos(head.bearing) + right * sin(head.bearing)
   gaze = turned * cos(head.elevation) + crown * sin(head.elevation)
-  expect geometry.angle_between(gaze, point * 7.5 - seat.eye) < 1e-9
+  expect angle_between(gaze, point * 7.5 - seat.eye) < 1e-9
 }
 
 fn trouble_on_line(seat: Seat, from: (F64, F64), to: (F64, F64), dome: Dome = level) -> Trouble? {
@@ -99,6 +99,12 @@ test "a line can leave the neck angles between two stars that are within them" {
   expect trouble_on_line(middle, (170.0, 10.0), (-140.0, 10.0), supple) == :too_far_round
 }
 
+test "from close to the wall, a short line can pass behind the head" {
+  dome = Dome { ..level, neck: Neck { turn: 120.0, up: 60.0, down: 30.0 }, obstructions: [] }
+  seat = Seat { name: "A1", eye: vector(0.0, 9.0, 0.0), facing: 180.0, recline: 30.0 }
+  expect trouble_on_line(seat, (-30.0, 8.0), (5.0, 5.0), dome) is not none
+}
+
 test "a wire across a line blocks it, and a headrest just behind the eyes doesn't" {
   shape: obstruction.Shape = :cylinder(obstruction.Cylinder { radius: 0.0001, height: 9.0 })
   wire = Obstruction { name: "wire", x: 0.1 * F64(each(-9..=9)), y: 5.0, z: 4.0, shape }
@@ -108,4 +114,89 @@ test "a wire across a line blocks it, and a headrest just behind the eyes doesn'
   expect trouble_on_line(middle, from, to, Dome { ..level, obstructions: [rest] }) is none
   expect trouble_on_line(middle, from, to, Dome { ..level, obstructions: [rest, wire] })
     == :blocked(1)
+}
+
+// The head's angles for a point of the dome, without the code's rotations.
+fn plain_head(dome: Dome, seat: Seat, point: Vector) -> Angles {
+  line = point * dome.radius - seat.eye
+  ahead = line.dot(direction(seat.facing, seat.recline))
+  right = line.dot(direction(seat.facing + 90.0, 0.0))
+  above = line.dot(direction(seat.facing, seat.recline + 90.0))
+  Angles {
+    bearing: right.atan2(ahead).to_degrees(),
+    elevation: above.atan2(ahead.hypot(right)).to_degrees(),
+  }
+}
+
+// A number from `low` to `high`, where each power of ten is as likely as the next.
+fn any_scale(edit rng: random.Rng, low: F64, high: F64) -> F64 {
+  between(edit rng, low.ln(), high.ln()).exp()
+}
+
+// Draws a dome of any size, a seat at any distance from its wall, and a line of any length that
+// passes at any distance from the nearest point of that wall.
+fn any_view(edit rng: random.Rng) -> (Dome, Seat, Arc) {
+  dome = Dome { ..level, radius: any_scale(edit rng, 1.0, 50.0), obstructions: [] }
+  wall = any_direction(edit rng)
+  seat = Seat {
+    name: "A1",
+    eye: wall * (dome.radius - any_scale(edit rng, 0.1, dome.radius)),
+    facing: between(edit rng, -180.0, 180.0),
+    recline: between(edit rng, 0.0, 90.0),
+  }
+
+  passed = rotate(wall, any_direction(edit rng), any_scale(edit rng, 0.5, 180.0))
+  axis = passed.cross(any_direction(edit rng)).normalize_or_zero()
+  from = rotate(passed, axis, -any_scale(edit rng, 0.1, 85.0))
+  (dome, seat, Arc { from, to: rotate(passed, axis, any_scale(edit rng, 0.1, 85.0)) })
+}
+
+// The neck angles that a walk along an arc needs, if each step may be missed by `slack` degrees.
+fn needed_by_walk(dome: Dome, seat: Seat, arc: Arc, slack: F64) -> (F64, F64, F64) {
+  (axis, length) = (arc.from.cross(arc.to).normalize_or_zero(), angle_between(arc.from, arc.to))
+  var turn = 0.0, up = -90.0, down = -90.0
+  for step in 0..=200 {
+    head = plain_head(dome, seat, rotate(arc.from, axis, length * F64(step) / 200.0))
+
+    // A degree of turn moves the gaze less as it gets higher or lower.
+    turn = max(turn, head.bearing.abs() - slack / cos(head.elevation))
+    (up, down) = (max(up, head.elevation - slack), max(down, -head.elevation - slack))
+  }
+
+  (turn, up, down)
+}
+
+test "from any seat, a line that's barely beyond one neck angle is found out" (seed: u32) {
+  var rng = random.new(seed)
+  for _ in 0..20 {
+    (dome, seat, arc) = any_view(edit rng)
+
+    // NOTES.md allows 0.01°.
+    (turn, up, down) = needed_by_walk(dome, seat, arc, 0.02)
+    free = Neck { turn: 180.0, up: 90.0, down: 90.0 }
+    var necks = List<(Neck, Trouble)>()
+    if turn > 0.0 { necks.push((Neck { ..free, turn }, :too_far_round)) }
+    if up > 0.0 { necks.push((Neck { ..free, up }, :too_high)) }
+    if down > 0.0 { necks.push((Neck { ..free, down }, :too_low)) }
+    for (neck, trouble) in necks {
+      expect trouble_along(Dome { ..dome, neck }, seat, arc) is some((found, point))
+        and found == trouble
+        and angle_between(arc.from, point) + angle_between(point, arc.to)
+          < angle_between(arc.from, arc.to) + 1e-9
+    }
+
+    expect trouble_along(Dome { ..dome, neck: free }, seat, arc) is none
+  }
+}
+
+test "from any seat, a bead on any line of sight to a line blocks it" (seed: u32) {
+  var rng = random.new(seed)
+  for _ in 0..20 {
+    (dome, seat, arc) = any_view(edit rng)
+    spot = (arc.from + (arc.to - arc.from) * rng.float()).normalize_or_zero() * dome.radius
+    at = seat.eye + (spot - seat.eye) * rng.float()
+    shape: obstruction.Shape = :sphere(Sphere { radius: 0.0001 })
+    bead = Obstruction { name: "bead", x: at.x, y: at.y, z: at.z, shape }
+    expect trouble_along(Dome { ..dome, obstructions: [bead] }, seat, arc) is some((:blocked(0), _))
+  }
 }
