@@ -44,6 +44,8 @@ None.
   rows, at the line where its row begins, and so is a quote that's never closed.
 - A search lists matches of the whole name, first those whose accents are as typed, then names that
   begin with the text, then the rest. Among equals, constellations come first, then brighter stars.
+- The accents that are ignored are Unicode's usual ones, U+0300 to U+036F, and the optional vowel
+  marks of Arabic and Hebrew. Rarer marks, and the vowel signs of Hindi or Thai, have to match.
 - Seats' names are compared without their capitals, but their accents count.
 - `--stars` without `--lines` has no constellations. `--dome` and `--seats` go together.
 - What's below the horizon is drawn in gray, except at the widest zoom and from a seat.
