@@ -17,6 +17,9 @@ None.
 8. Saving the tour never overwrites what someone else has saved.
 9. However a constellation's name is accented or capitalized, she finds all of it, and its verdicts
    are about all of it.
+10. Accepting a plan for the tour never leaves any stop with fewer comfortable seats than it had.
+11. Every count that she's offered, among the best skies or in a plan, is exactly what the panel
+    shows when she goes there.
 
 ## Other rules
 - Comfort is judged apart from the four categories, so a reclined seat can have an object overhead
@@ -61,3 +64,13 @@ None.
   or an editor has changed since it was read, which is left as it is, even if it holds an earlier
   version of her own. The two tours aren't merged. A write that the disk failed may still have
   happened, so that tour counts as her own until the next good save.
+- The best skies are an hour of real time apart, as `<` and `>` step, even where the clocks change.
+  Going to one centers the object as `c` does, so the zoom stays as it is.
+- Darkness goes by the Sun's true center, with no refraction. Outside 1950 to 2050 the same formula
+  is used, and may be further off than 0.1°.
+- Fronts are compared as directions, to a billionth of a degree, so -90 and 270 make no turn. The
+  lower bearing is counted from 0 up to 360. Fronts are shown to the nearest degree.
+- A front that a plan changes is saved as a bearing from 0 up to 360. One that it keeps stays as
+  it was written.
+- Esc in a plan goes back to the tour's list. After Esc or Enter, that list's cursor and the
+  current stop are where they were. Enter on a plan that changes nothing saves nothing.
