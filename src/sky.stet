@@ -1,7 +1,8 @@
-// Where the stars are for a place and a time. The formulas are from Meeus, Astronomical Algorithms,
-// chapters 12, 13 and 21. Refraction, nutation and the stars' own motions are left out.
+// Where the stars and the Sun are for a place and a time. The formulas are from Meeus, Astronomical
+// Algorithms, chapters 12, 13, 21 and 25. Refraction, nutation and the stars' own motions are left
+// out.
 import json { Json }
-import ./geometry { Matrix, Vector, cos, rotation, sin, vector, x_axis, y_axis, z_axis }
+import ./geometry { Matrix, Vector, angles_of, cos, rotation, sin, vector, x_axis, y_axis, z_axis }
 
 pub type Latitude = F64 where -90.0 <= it <= 90.0, "must be from -90 to 90"
 pub type Longitude = F64 where -180.0 <= it <= 180.0, "must be from -180 to 180"
@@ -42,7 +43,34 @@ fn precession(time: Moment) -> Matrix {
 // Turns a `celestial` vector into one whose x is east, y is north and z is up, so that its bearing
 // is the azimuth and its elevation is the altitude.
 pub fn to_horizon(place: Place, time: Moment) -> Matrix {
+  equator_to_horizon(place, time).times(precession(time))
+}
+
+// The same, for a position on the equator of the date.
+fn equator_to_horizon(place: Place, time: Moment) -> Matrix {
   meridian_to_south = rotation(z_axis, -90.0 - sidereal_angle(time) - place.longitude)
   pole_to_latitude = rotation(x_axis, place.latitude - 90.0)
-  pole_to_latitude.times(meridian_to_south).times(precession(time))
+  pole_to_latitude.times(meridian_to_south)
+}
+
+// The unit vector toward the Sun, on the equator of the date.
+fn sun(time: Moment) -> Vector {
+  t = days_since_j2000(time) / 36_525.0
+  mean_longitude = 280.46646 + t * (36_000.76983 + t * 0.0003032)
+  anomaly = 357.52911 + t * (35_999.05029 - t * 0.0001537)
+  lead = (1.914602 - t * 0.004817) * sin(anomaly) + 0.019993 * sin(2.0 * anomaly)
+  aberration = 0.00569
+  longitude = mean_longitude + lead - aberration
+  obliquity = 23.439291 - t * 0.0130042
+  vector(cos(longitude), sin(longitude) * cos(obliquity), sin(longitude) * sin(obliquity))
+}
+
+fn sun_altitude(place: Place, time: Moment) -> F64 {
+  angles_of(equator_to_horizon(place, time).apply(sun(time))).elevation
+}
+
+const highest_sun_in_the_dark = -12.0
+
+pub fn is_dark(place: Place, time: Moment) -> Bool {
+  sun_altitude(place, time) <= highest_sun_in_the_dark
 }

@@ -35,3 +35,47 @@ test "from Sydney, Sirius passes north of the zenith on a January night" {
 test "the sky is never mirrored or stretched" (place: Place, days: i16) {
   expect (to_horizon(place, j2000 + 24h * Int(days)).determinant() - 1.0).abs() < 1e-9
 }
+
+test "the Sun matches Meeus's example 25.b" {
+  expect angle_between(sun(at("1992-10-13T00:00:00Z")), celestial(13.225208, -7.783872)) < 0.01
+}
+
+test "the Sun is where the almanacs have it at equinoxes and solstices" {
+  (when, ra, dec) = each(
+    ("1950-03-21T04:35:00Z", 0.0, 0.0),
+    ("1962-06-21T21:24:00Z", 6.0, 23.44),
+    ("2000-09-22T17:27:00Z", 12.0, 0.0),
+    ("2020-12-21T10:02:00Z", 18.0, -23.44),
+    ("2050-03-20T10:20:00Z", 0.0, 0.0),
+  )
+  expect angle_between(sun(at(when)), celestial(ra, dec)) < 0.02
+}
+
+// The Astronomical Almanac's short formula, which is good to 0.01° from 1950 to 2050. It goes by
+// the equation of time, and not by sidereal time.
+fn plain_sun_altitude(place: Place, when: Moment) -> F64 {
+  days = (when - at("2000-01-01T12:00:00Z")).float_seconds() / 86_400.0
+  (mean, anomaly) = (280.460 + 0.9856474 * days, 357.528 + 0.9856003 * days)
+  along = mean + 1.915 * sin(anomaly) + 0.020 * sin(2.0 * anomaly)
+  tilt = 23.439 - 0.0000004 * days
+  ra = (cos(tilt) * sin(along)).atan2(cos(along)).to_degrees()
+  dec = (sin(tilt) * sin(along)).asin().to_degrees()
+  hour_angle = 360.0 * days + place.longitude + mean - ra
+  height = sin(dec) * sin(place.latitude) + cos(dec) * cos(place.latitude) * cos(hour_angle)
+  height.clamp(-1.0, 1.0).asin().to_degrees()
+}
+
+test "from 1950 to 2050, it's dark just when the Sun is 12° down" (place: Place, minutes: u32) {
+  for year in 1950..=2050 {
+    when = at("{year}-01-01T00:00:00Z") + 1m * ((Int(minutes) + year * 7919) % 525_600)
+    wanted = plain_sun_altitude(place, when)
+    expect (sun_altitude(place, when) - wanted).abs() < 0.02
+    if (wanted + 12.0).abs() > 0.02 { expect is_dark(place, when) == (wanted < -12.0) }
+  }
+}
+
+test "at Greenwich on 7 January, it's dark from about 17:30" {
+  greenwich = Place { latitude: 51.48, longitude: 0.0 }
+  expect not is_dark(greenwich, at("2027-01-07T17:29:00Z"))
+  expect is_dark(greenwich, at("2027-01-07T17:32:00Z"))
+}
