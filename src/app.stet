@@ -170,6 +170,9 @@ pub fn App.sights_at(self, stop: Stop) -> List<Sight> {
   audience.survey(@theater.value, points, arcs)
 }
 
+// The panel's total of comfortable seats at a stop.
+pub fn App.comfortable_at(self, stop: Stop) -> Size { audience.total(@sights_at(stop)).comfortable }
+
 pub fn App.choose_seat(edit self, seat: Size) {
   require seat < @theater.seats.size
 

@@ -27,6 +27,9 @@ pub fn sample_catalog() -> Catalog {
   catalog
 }
 
+// The number of comfortable seats among the verdicts that the panel is drawn from.
+pub fn on_panel(app: App) -> Size { app.sights().count(sight => sight.trouble is none) }
+
 pub const stray_quote = "a quote may be stray, since a cell isn't closed before the line break"
 
 // Lines for the sample's stars, whose rows don't agree on an accent.

@@ -1,8 +1,13 @@
 // The show that's being planned: a list of objects, each with the sky that it's shown in.
 import ./search { Object }
 import ./setting { Setting }
+import ./theater { Bearing }
 
 pub data Stop { object: Object, setting: Setting }
+
+pub fn Stop.with_front(self, front: Bearing) -> Stop {
+  Stop { ..self, setting: Setting { ..@setting, front } }
+}
 
 // `current` is the stop that was last added or visited.
 pub type Tour { pub readonly stops: List<Stop> = [], pub readonly current: Size? = none }

@@ -7,6 +7,7 @@ import extra/tui
 import ./app { App }
 import ./audience
 import ./chart
+import ./fronts
 import ./input { Mistake }
 import ./palette { Ink }
 import ./panel
@@ -107,8 +108,8 @@ fn Screen.setting_keys(edit self) {
   if is_typed('.') { @app.move_time(10m) }
   if is_typed('<') { @app.move_time(-1h) }
   if is_typed('>') { @app.move_time(1h) }
-  if is_typed('[') { @app.turn_sky(-15.0) }
-  if is_typed(']') { @app.turn_sky(15.0) }
+  if is_typed('[') { @app.turn_sky(-F64(fronts.step)) }
+  if is_typed(']') { @app.turn_sky(F64(fronts.step)) }
   if is_typed('t') { @open(:time) }
   if is_typed('p') { @open(:place) }
 }
