@@ -215,6 +215,12 @@ fn App.change_setting(edit self, setting: Setting) {
 pub fn App.set_place(edit self, place: Place) { @change_setting(Setting { ..@setting, place }) }
 pub fn App.set_time(edit self, time: ShowTime) { @change_setting(Setting { ..@setting, time }) }
 
+// Changes the sky, and centers the object in it.
+pub fn App.go_to(edit self, setting: Setting) {
+  @setting = setting
+  @center_object()
+}
+
 // Does nothing at either end of the calendar.
 pub fn App.move_time(edit self, by: Duration) {
   @set_time(ShowTime.of(@setting.time + by) else return)

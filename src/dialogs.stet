@@ -7,6 +7,7 @@ table Dialog | title: Str {
   time       | "Time"
   search     | "Search"
   seats      | "Seats"
+  skies      | "Best skies"
   tour       | "Tour"
 }
 
@@ -22,6 +23,7 @@ const key_guide = [
   (", . < >", "ten minutes back or on, an hour back or on"),
   ("t p", "type a time, a place"),
   ("[ ]", "turn the sky round the dome"),
+  ("f", "find the best times and fronts for the object"),
   ("m o", "add the object to the tour, open the tour"),
   ("n b", "go to the next stop, go back"),
   ("q", "quit"),
@@ -44,6 +46,7 @@ fn Screen.show_dialog(edit self, dialog: Dialog) {
       :help => @help()
       :search => @search()
       :seats => @seats()
+      :skies => @list_skies()
       :tour => @tour()
       :place => @ask("40.7N 74W", (edit app, text) => app.set_place(setting.read_place(text)))
       :time => @ask("2027-01-07 21:30, or either part", (edit app, text) => {
@@ -174,6 +177,43 @@ fn Screen.seats(edit self) {
 
   if is_entered {
     @app.choose_seat(rows[@selected].seat)
+    @dialog = none
+  }
+}
+
+fn Screen.open_skies(edit self) {
+  @open(:skies)
+  @skies = best_skies.find(@app, @app.object else return)
+  @selected = best_skies.suggested(@skies)
+}
+
+fn sky_line(time: Str, front: Str, count: Str) -> Text {
+  "{time.pad_end(25)}{front.pad_end(8)}{count.pad_start(13)}"
+}
+
+fn Screen.list_skies(edit self) {
+  object = @app.object
+    else return ui.text("No object is chosen. Close this, and press / to search for one.")
+  ui.label(object.title(@app.catalog.value), style: palette.style(:chosen))
+  if not @skies.any(sky => sky.is_worth_showing()) {
+    ui.label("No dark time has a comfortable seat.", style: palette.style(:warning))
+  }
+
+  ui.label(sky_line("time", "front", "comfortable"), style: palette.style(:muted))
+  @selected = ui.list("skies", @skies.size, @selected, height: :at_most(@skies.size), i => {
+    sky = @skies[i]
+    line = sky_line(
+      setting.time_text(sky.setting.time, @app.clocks.value),
+      setting.azimuth_text(sky.setting.front),
+      "{sky.count}",
+    )
+    ui.label(if sky.is_dark { line } else { "{line}  not dark" })
+  })
+
+  ui.label("Enter go there", style: palette.style(:muted))
+
+  if ui.is_pressed(:enter) {
+    @app.go_to(@skies[@selected].setting)
     @dialog = none
   }
 }

@@ -6,6 +6,7 @@ import extra/term_ui as ui
 import extra/tui
 import ./app { App }
 import ./audience
+import ./best_skies { Sky }
 import ./chart
 import ./fronts
 import ./input { Mistake }
@@ -28,6 +29,7 @@ pub type Screen {
   matches: Frozen<List<Object>> = Frozen.of([]),
   stop_rows: List<Text> = [],
   seat_rows: Frozen<List<SeatRow>> = Frozen.of([]),
+  skies: List<Sky> = [],
 }
 
 pub fn Screen.new(take app: App) -> Screen { Screen { app } }
@@ -112,6 +114,7 @@ fn Screen.setting_keys(edit self) {
   if is_typed(']') { @app.turn_sky(F64(fronts.step)) }
   if is_typed('t') { @open(:time) }
   if is_typed('p') { @open(:place) }
+  if is_typed('f') { @open_skies() }
 }
 
 fn Screen.tour_keys(edit self) {
