@@ -5,8 +5,10 @@ import ./app { App }
 import ./catalog { Catalog }
 import ./geometry { Vector, direction }
 import ./samples
+import ./search
 import ./setting { Setting }
 import ./theater { Dome, Theater }
+import ./tour { Stop, Tour }
 
 pub fn between(edit rng: random.Rng, low: F64, high: F64) -> F64 {
   low + (high - low) * rng.float()
@@ -26,6 +28,22 @@ pub fn sample_catalog() -> Catalog {
   catalog.read_lines(samples.lines)
   catalog
 }
+
+// The sample with a tour such as "Orion, Sirius@150", in which a front is 180 unless it's given.
+pub fn touring(stops: Str) -> App {
+  var app = sample_app()
+  app.tour = Tour(stops.split(',').map(stop => {
+    (name, front) = stop.trim().cut('@')
+    Stop { object: search.find(app.catalog.value, name)[0], setting: app.setting }.with_front(
+      (front else "180").to_float() else panic("that's a front")
+    )
+  }))
+
+  app
+}
+
+pub const eight_stops = "Orion, Sirius, Taurus, Gemini, Cassiopeia, Ursa Major, Polaris, Andromeda"
+pub const uneven_stops = "Orion@150, Sirius, Gemini@105"
 
 // The number of comfortable seats among the verdicts that the panel is drawn from.
 pub fn on_panel(app: App) -> Size { app.sights().count(sight => sight.trouble is none) }

@@ -35,6 +35,13 @@ pub fn Tour.swap(edit self, a: Size, b: Size) {
   @current = none
 }
 
+// Gives each stop a front.
+pub fn Tour.set_fronts(edit self, fronts: [Bearing]) {
+  require fronts.size == @stops.size
+
+  @stops = List.filled_by(fronts.size, i => @stops[i].with_front(fronts[i]))
+}
+
 // Makes a stop the current one and returns it, or returns none if there's no such stop.
 pub fn Tour.visit(edit self, at: Int) -> Stop? {
   stop = try @stops.get(at)
