@@ -1,14 +1,14 @@
 // The dialogs that open over the chart.
 part of view
 
-table Dialog | title: Str {
-  help       | "Keys"
-  place      | "Place"
-  time       | "Time"
-  search     | "Search"
-  seats      | "Seats"
-  skies      | "Best skies"
-  tour       | "Tour"
+table Dialog | title: Str   | width: Size {
+  help       | "Keys"       | 72
+  place      | "Place"      | 72
+  time       | "Time"       | 72
+  search     | "Search"     | 72
+  seats      | "Seats"      | 72
+  skies      | "Best skies" | 72
+  tour       | "Tour"       | 80
 }
 
 const list_rows = 12
@@ -34,14 +34,18 @@ fn Screen.open(edit self, dialog: Dialog) {
 }
 
 // `ui.dialog` has the terminal's own background, which may be a glaring white.
-fn floating(title: Str, contents: fn()) {
-  ui.overlay(:center, width: :fixed(72), () => ui.column(style: palette.style(:text), () => {
-    ui.panel("{title} (Esc closes)", border_style: palette.style(:compass), contents)
-  }))
+fn floating(dialog: Dialog, contents: fn()) {
+  ui.overlay(
+    :center,
+    width: :fixed(dialog.width),
+    () => ui.column(style: palette.style(:text), () => {
+      ui.panel("{dialog.title} (Esc closes)", border_style: palette.style(:compass), contents)
+    }),
+  )
 }
 
 fn Screen.show_dialog(edit self, dialog: Dialog) {
-  floating(dialog.title, () => {
+  floating(dialog, () => {
     match dialog {
       :help => @help()
       :search => @search()
@@ -224,13 +228,18 @@ fn Screen.open_tour(edit self) {
   @selected = @app.tour.current else 0
 }
 
+fn stop_title(app: App, stop: Stop) -> Text {
+  title = tui.truncate(stop.object.title(app.catalog.value), 14)
+  title + " ".repeat(15 - tui.display_width(title))
+}
+
 fn stop_row(app: App, stop: Stop) -> Text {
   sights = app.sights_at(stop)
-  title = tui.truncate(stop.object.title(app.catalog.value), 14)
-  padding = " ".repeat(15 - tui.display_width(title))
+  front = setting.azimuth_text(stop.setting.front).pad_end(9)
+  time = app.clocks.format("%H:%M", stop.setting.time)
   counts = Category.all.map(category => "{audience.count(sights, category).seats}".pad_start(9))
   comfortable = "{audience.total(sights).comfortable}".pad_start(12)
-  "{title}{padding}{app.clocks.format("%H:%M", stop.setting.time)}{counts.join("")}{comfortable}"
+  "{stop_title(app, stop)}{front}{time}{counts.join("")}{comfortable}"
 }
 
 fn Screen.tour(edit self) {
@@ -239,7 +248,7 @@ fn Screen.tour(edit self) {
   }
 
   ui.label(
-    "object          time    ahead overhead   behind   hidden comfortable",
+    "object         front     time    ahead overhead   behind   hidden comfortable",
     style: palette.style(:muted),
   )
   @selected = ui.list("stops", @stop_rows.size, @selected, height: :at_most(list_rows), i => {

@@ -1,5 +1,7 @@
 // A Session runs the view with no terminal.
-import ./helpers { app_with, mixed_bootes, sample_app, sample_catalog }
+import ./helpers {
+  app_with, eight_stops, mixed_bootes, sample_app, sample_catalog, touring, uneven_stops,
+}
 import ./samples
 import ./sightline { Sight }
 import ./theater { Dome, Neck }
@@ -406,4 +408,12 @@ test "each of the best skies is what the panel shows when she goes there" (
 test "with no object, f says so" {
   expect dialog_after("f\r")[0].starts_with("No object is chosen.")
   expect screen_after("f\r{escape}") == screen_after("")
+}
+
+test "the tour's list shows each stop's front, and all of a row fits when it scrolls" {
+  var screen = Screen(touring("{uneven_stops}, {eight_stops}, {eight_stops}"))
+  listed = dialog_lines(type_keys(edit screen, "o", (80, 24)))
+  expect listed[0] == "object front time ahead overhead behind hidden comfortable"
+  expect listed[1].starts_with("Orion SSE 150° 21:00") and listed[3].starts_with("Gemini ESE 105°")
+  expect listed[4].starts_with("Orion S 180° 21:00 90 2 0 0 64")
 }
