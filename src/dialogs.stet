@@ -1,14 +1,15 @@
 // The dialogs that open over the chart.
 part of view
 
-table Dialog | title: Str   | width: Size {
-  help       | "Keys"       | 72
-  place      | "Place"      | 72
-  time       | "Time"       | 72
-  search     | "Search"     | 72
-  seats      | "Seats"      | 72
-  skies      | "Best skies" | 72
-  tour       | "Tour"       | 80
+table Dialog | title: Str            | width: Size {
+  help       | "Keys"                | 72
+  place      | "Place"               | 72
+  time       | "Time"                | 72
+  search     | "Search"              | 72
+  seats      | "Seats"               | 72
+  skies      | "Best skies"          | 72
+  tour       | "Tour"                | 80
+  plan       | "A plan for the tour" | 80
 }
 
 const list_rows = 12
@@ -25,6 +26,7 @@ const key_guide = [
   ("[ ]", "turn the sky round the dome"),
   ("f", "find the best times and fronts for the object"),
   ("m o", "add the object to the tour, open the tour"),
+  ("o, then f", "plan the tour's fronts, for comfort with few turns"),
   ("n b", "go to the next stop, go back"),
   ("q", "quit"),
 ]
@@ -52,13 +54,16 @@ fn Screen.show_dialog(edit self, dialog: Dialog) {
       :seats => @seats()
       :skies => @list_skies()
       :tour => @tour()
+      :plan => @offer_plan()
       :place => @ask("40.7N 74W", (edit app, text) => app.set_place(setting.read_place(text)))
       :time => @ask("2027-01-07 21:30, or either part", (edit app, text) => {
         app.set_time(setting.read_time(text, app.clocks.value, app.setting.time))
       })
     }
 
-    if ui.is_pressed(:escape) { @dialog = none }
+    if ui.is_pressed(:escape) {
+      @dialog = if dialog == :plan { :tour } else { none }
+    }
   })
 }
 
@@ -243,6 +248,7 @@ fn stop_row(app: App, stop: Stop) -> Text {
 }
 
 fn Screen.tour(edit self) {
+  if is_typed('f') { @open_plan() }
   if @stop_rows.is_empty() {
     return ui.text("No stops yet. Search for an object, and press m to add it.")
   }
@@ -255,7 +261,10 @@ fn Screen.tour(edit self) {
     ui.label(@stop_rows[i])
   })
 
-  ui.label("Enter go there  [ ] move earlier, later  x remove", style: palette.style(:muted))
+  ui.label(
+    "Enter go there  [ ] move earlier, later  x remove  f plan the fronts",
+    style: palette.style(:muted),
+  )
 
   if ui.is_pressed(:enter) {
     @app.visit_stop(@selected)
@@ -275,4 +284,53 @@ fn Screen.move_stop(edit self, to: Int) {
   @app.tour.swap(@selected, to)
   @stop_rows.swap(@selected, to)
   @selected = to
+}
+
+// This leaves the tour's list as it is, to come back to.
+fn Screen.open_plan(edit self) {
+  (@dialog, @plan, @plan_row) = (:plan, tour_plan.make(@app), 0)
+}
+
+fn plan_line(app: App, stop: Stop, proposal: Proposal) -> Text {
+  time = app.clocks.format("%H:%M", stop.setting.time)
+  cells = [proposal.before, proposal.after].map(choice => {
+    "{setting.azimuth_text(choice.front).pad_end(8)}{"{choice.count}".pad_start(9)}"
+  })
+
+  // Any other stop gets nine tenths of at least one seat.
+  mark = if proposal.after.count == 0 { "  no front helps" } else { "" }
+  "{stop_title(app, stop)}{time}  {cells.join(" → ")}{mark}"
+}
+
+fn Screen.offer_plan(edit self) {
+  if @plan.is_empty() {
+    return ui.text("No stops to plan. On the chart, search for an object, and press m to add it.")
+  }
+
+  before = tour_plan.turns(@plan.map(proposal => proposal.before))
+  after = tour_plan.turns(@plan.map(proposal => proposal.after))
+  ui.label("Turns: {before} → {after}", style: palette.style(:heading))
+  if @plan.all(proposal => proposal.after == proposal.before) {
+    ui.label("Nothing would change.", style: palette.style(:chosen))
+  }
+
+  ui.label(
+    "object         time   front comfortable → front comfortable",
+    style: palette.style(:muted),
+  )
+  @plan_row = ui.list("plan", @plan.size, @plan_row, height: :at_most(list_rows), i => {
+    ui.label(plan_line(@app, @app.tour.stops[i], @plan[i]))
+  })
+
+  ui.label(
+    "Enter accept the whole plan  ↑ ↓ stop {@plan_row + 1} of {@plan.size}",
+    style: palette.style(:muted),
+  )
+
+  if ui.is_pressed(:enter) {
+    tour_plan.accept(edit @app, @plan)
+    selected = @selected
+    @open_tour()
+    @selected = selected
+  }
 }

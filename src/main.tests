@@ -4,7 +4,7 @@ import sockets { FakeSignals }
 import system { FakeDisk, FakeEnv, FakeLog, FakeStdin, FakeStdout }
 import tasks
 import unix { FakeTerminal }
-import ./helpers { stray_quote }
+import ./helpers { eight_stops, stray_quote, touring, uneven_stops }
 
 with Env = FakeEnv.new(),
   Fs, Disk = FakeDisk.new(),
@@ -379,4 +379,43 @@ test "that goes for any version that they save after any two of her saves" {
 
   before: List<Move> = each([], [:they_save(:b)], [:they_delete])
   check_moves(before + hers + [:they_save(each(Version.all)), :she_saves(each(Version.all))])
+}
+
+test "a plan is saved when it's accepted, and not before" {
+  run_as_written()
+  before = tour_text(touring(eight_stops))
+  after = tour_text(
+    touring(
+      "Orion@135, Sirius@135, Taurus@135, Gemini@135, Cassiopeia@315, Ursa Major@15, Polaris@15, "
+        + "Andromeda@255"
+    )
+  )
+  io.save("show.json", before)
+  Env.arguments = ["--tour", "show.json"]
+  Stdin.after(1s, "of\x1b")
+  Stdin.after(3s, "f\r")
+  Stdin.after(5s, "\x1bq")
+  (code, _) = tasks.all(
+    () => main(),
+    () => {
+      for wanted in [before, after] {
+        _ = tasks.sleep(2s)
+        expect io.read_text("show.json") == wanted
+      }
+    },
+  )
+
+  expect code == 0
+}
+
+test "accepting a plan doesn't overwrite a tour that was saved while it was on the screen" {
+  run_as_written()
+  io.save("show.json", tour_text(touring(uneven_stops)))
+  Stdin.after(1s, "of")
+  Stdin.after(3s, "\r")
+  Stdin.after(4s, each("\x1bq", "\x03"))
+  code = run_beside_writer(tour_of_one_star(), 2s)
+  expect io.read_text("show.json") == tour_of_one_star()
+  expect code == 1 and Stdout.out.contains("isn't saved")
+  expect Stdout.out.contains(tour_text(touring("Orion@150, Sirius@150, Gemini@105")))
 }

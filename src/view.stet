@@ -16,6 +16,7 @@ import ./search { Object }
 import ./setting
 import ./sightline { Category }
 import ./tour { Stop }
+import ./tour_plan { Proposal }
 
 // The fields after `dialog` belong to the dialog that's open.
 pub type Screen {
@@ -30,6 +31,8 @@ pub type Screen {
   stop_rows: List<Text> = [],
   seat_rows: Frozen<List<SeatRow>> = Frozen.of([]),
   skies: List<Sky> = [],
+  plan: List<Proposal> = [],
+  plan_row: Size = 0,
 }
 
 pub fn Screen.new(take app: App) -> Screen { Screen { app } }

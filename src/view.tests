@@ -417,3 +417,76 @@ test "the tour's list shows each stop's front, and all of a row fits when it scr
   expect listed[1].starts_with("Orion SSE 150° 21:00") and listed[3].starts_with("Gemini ESE 105°")
   expect listed[4].starts_with("Orion S 180° 21:00 90 2 0 0 64")
 }
+
+test "f in the tour offers a plan, all within 80 by 24" {
+  var screen = Screen(touring(eight_stops))
+  expect dialog_lines(type_keys(edit screen, "of", (80, 24))) == [
+    "Turns: 0 → 3",
+    "object time front comfortable → front comfortable",
+    "Orion 21:00 S 180° 64 → SE 135° 78",
+    "Sirius 21:00 S 180° 36 → SE 135° 89",
+    "Taurus 21:00 S 180° 65 → SE 135° 66",
+    "Gemini 21:00 S 180° 33 → SE 135° 82",
+    "Cassiopeia 21:00 S 180° 0 → NW 315° 64",
+    "Ursa Major 21:00 S 180° 0 → NNE 15° 86",
+    "Polaris 21:00 S 180° 0 → NNE 15° 86",
+    "Andromeda 21:00 S 180° 20 → WSW 255° 65",
+    "Enter accept the whole plan ↑ ↓ stop 1 of 8",
+  ]
+}
+
+test "Esc goes back to the tour's list, and no other key changes the tour under a plan" {
+  var screen = Screen(touring(eight_stops))
+  listed = type_keys(edit screen, "o{down}")
+  expect type_keys(edit screen, "f{down}{down}x][mnf{escape}") == listed
+  expect screen.app.tour == touring(eight_stops).tour
+}
+
+test "Enter accepts the plan, and each stop then has the count that was offered" {
+  var screen = Screen(touring(uneven_stops))
+  chart_before = type_keys(edit screen, "nn")
+  listed = dialog_lines(type_keys(edit screen, "o{down}f\r", (80, 24)))
+  expect listed[2].starts_with("Sirius SSE 150° 21:00") and listed[2].ends_with(" 89")
+  expect screen.dialog == :tour and screen.selected == 2
+  again = dialog_lines(type_keys(edit screen, "f", (80, 24)))
+  expect again[..2] == ["Turns: 1 → 1", "Nothing would change."]
+  expect type_keys(edit screen, "\r{escape}") == chart_before
+  expect ["b", "n", "n"].map(key => total_on(type_keys(edit screen, key))) == [81, 89, 84]
+}
+
+test "a stop that no front helps is marked" {
+  var screen = Screen(touring("Orion, Canopus, Sirius"))
+  listed = dialog_lines(type_keys(edit screen, "of", (80, 24)))
+  expect listed.filter(line => line.contains("no front"))
+    == ["Canopus 21:00 S 180° 0 → S 180° 0 no front helps"]
+}
+
+test "each stop is planned at its own place and time, and the chart stays as it is" {
+  var screen = Screen(sample_app())
+  chart_before = type_keys(edit screen, "/orion\rm>>>>/leo\rmp33.9S,151.2E\rt12:00\r")
+  stops = screen.app.tour.stops
+  expect dialog_lines(type_keys(edit screen, "of"))[2..4]
+    == ["Orion 21:00 S 180° 64 → SSE 150° 81", "Leo 01:00 S 180° 41 → SSE 150° 75"]
+  expect type_keys(edit screen, "\r{escape}") == chart_before
+  expect screen.app.tour.stops == stops.map(stop => stop.with_front(150.0))
+}
+
+test "stops that a plan makes the same are both kept" {
+  var screen = Screen(touring("Orion@165, Orion"))
+  _ = type_keys(edit screen, "of\r")
+  expect screen.app.tour == touring("Orion@150, Orion@150").tour
+}
+
+test "a long plan scrolls, under its turns" {
+  var screen = Screen(touring("{"Sirius, ".repeat(29)}Canopus"))
+  expect not type_keys(edit screen, "of", (80, 24)).contains("Canopus")
+  shown = type_keys(edit screen, down.repeat(29), (80, 24))
+  expect ["Turns: 0 → 1", "Canopus", "no front helps", "stop 30 of 30"].all(
+    text => shown.contains(text)
+  )
+}
+
+test "with no stops, f says so" {
+  expect dialog_after("of\r")[0].starts_with("No stops to plan.")
+  expect screen_after("of\r{escape}") == screen_after("o")
+}
