@@ -1,4 +1,5 @@
 // The fronts that the presenter can turn a sky to, and how many seats each makes comfortable.
+import cores
 import ./app { App }
 import ./theater { Bearing }
 import ./tour { Stop }
@@ -31,7 +32,7 @@ pub data Choice { front: Bearing, change: Int, count: Size }
 
 // Tries each front for a stop. Its own comes first, and the rest are in the order that breaks ties.
 pub fn choices(app: App, stop: Stop) -> List<Choice> {
-  turns.map(turn => {
+  cores.map(turns, turn => {
     front = turned(stop.setting.front, turn)
     Choice { front, change: turn.abs(), count: app.comfortable_at(stop.with_front(front)) }
   })

@@ -73,8 +73,23 @@ fn Obstruction.span(self, from: Vector, to: Vector, margin: F64) -> Span {
   }
 }
 
+// A quick test that spares most lines of sight the work of `span`. It's true only if the line, seen
+// from above, passes well to one side of this obstruction grown by `margin`.
+inline fn Obstruction.is_wide_of(self, from: Vector, to: Vector, margin: F64) -> Bool {
+  clearance = graze + match @shape {
+    :box(box) => (box.width + box.depth) / 2.0 + 2.0 * margin
+    :cylinder(cylinder) => cylinder.radius + margin
+    :sphere(sphere) => sphere.radius + margin
+  }
+
+  (across, on) = (to.x - from.x, to.y - from.y)
+  aside = (from.x - @x) * on - (from.y - @y) * across
+  aside * aside > clearance * clearance * (across * across + on * on)
+}
+
 // Whether the straight line between two points touches this obstruction.
 pub fn Obstruction.blocks(self, from: Vector, to: Vector) -> Bool {
+  if @is_wide_of(from, to, 0.0) { return false }
   touched = @span(from, to, 0.0).overlap(whole)
   touched.enter <= touched.leave
 }
@@ -96,6 +111,7 @@ pub fn Obstruction.hidden_point(
 
   // The lines of sight to the arc fan out, and are all within this of the one to its middle.
   margin = (middle - arc.from).length() * radius * reach
+  if @is_wide_of(eye, middle * radius, margin) { return none }
   near = @span(eye, middle * radius, margin).overlap(Span { enter: 0.0, leave: reach })
   if near.enter > near.leave { return none }
   if margin < graze { return middle }

@@ -66,3 +66,33 @@ test "it agrees with a walk along the line" (seed: u32) {
     expect walks_into(thing, from, to, if is_blocked { 0.01 } else { 0.0 }) == is_blocked
   }
 }
+
+test "the quick test passes over no line that touches the shape, however it's grown" (seed: u32) {
+  var rng = random.new(seed), passed_over = 0
+  for _ in 0..1000 {
+    size = Vector.zero().map(_ => between(edit rng, 0.05, 2.0).powi(2))
+    sized: List<Shape> = [
+      :box(Cuboid { width: size.x, depth: size.y, height: size.z }),
+      :cylinder(Cylinder { radius: size.x, height: size.z }),
+      :sphere(Sphere { radius: size.x }),
+    ]
+    middle = point_within(edit rng, 2.0)
+    thing = Obstruction {
+      name: "",
+      x: middle.x,
+      y: middle.y,
+      z: middle.z,
+      shape: sized[rng.below(3)],
+    }
+
+    (from, to) = (point_within(edit rng, 5.0), point_within(edit rng, 5.0))
+    margin = F64(rng.below(4)) / 2.0
+    if thing.is_wide_of(from, to, margin) {
+      touched = thing.span(from, to, margin)
+      expect touched.enter > touched.leave
+      passed_over += 1
+    }
+  }
+
+  expect passed_over > 100
+}

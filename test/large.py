@@ -2,19 +2,26 @@
 """Runs the built program on a full star catalog and a very large theater, and times its keys."""
 import fcntl, json, math, os, pty, random, select, struct, subprocess, termios, time
 
-STARS, SEATS, OBSTRUCTIONS = 120_000, 1_000, 50
+STARS, SEATS, OBSTRUCTIONS, STOPS = 120_000, 1_000, 50, 20
 random.seed(1)
+
+# Many seats see all of a figure of these stars, which is the most work for a plan.
+low_in_the_south = []
 
 with open("stars.csv", "w") as stars:
     stars.write("id,name,ra,dec,mag\n")
     for i in range(STARS):
         ra, dec = random.uniform(0, 24), math.degrees(math.asin(random.uniform(-1, 1)))
         stars.write(f"s{i},Star{i}x,{ra:.5f},{dec:.4f},{2 * math.log10(i + 1) - 0.5:.2f}\n")
+        if ra > 22.5 and -25 < dec < -5:
+            low_in_the_south.append(f"s{i}")
 
 with open("lines.csv", "w") as lines:
     lines.write("constellation,stars\n")
     for i in range(88):
         lines.write(f"Figure{i}x,{' '.join(f's{i * 12 + k}' for k in range(12))}\n")
+    for i in range(2, STOPS):
+        lines.write(f"Low{i}x,{' '.join(low_in_the_south[i * 20:][:20])}\n")
 
 with open("seats.csv", "w") as seats:
     seats.write("seat,x,y,z\n")
@@ -38,14 +45,16 @@ child = subprocess.Popen(
     stdin=child_end, stdout=child_end, env={**os.environ, "TZ": "UTC", "TERM": "xterm-256color"})
 
 
-def press(keys, wanted):
+def press(keys, wanted, seconds=math.inf):
     """Types the keys and then Ctrl-L, which redraws everything, and waits for the text."""
     start, seen = time.monotonic(), b""
     os.write(terminal, keys.encode() + b"\x0c" if keys else b"")
     while wanted.encode() not in seen:
         assert select.select([terminal], [], [], 30)[0], f"no {wanted!r} after {keys!r}"
         seen += os.read(terminal, 1 << 16)
-    print(f"{time.monotonic() - start:6.2f} s  {keys!r}")
+    taken = time.monotonic() - start
+    print(f"{taken:6.2f} s  {keys!r}")
+    assert taken < seconds, f"{keys!r} should take under {seconds} s"
 
 
 try:
@@ -59,7 +68,14 @@ try:
     press("/figure3x\rm", "2/2")
     press("-------", "field 90°")
     press("s", "from R1-0")
-    press("o", "Enter go there")
+    for i in range(2, STOPS):
+        press(f"/low{i}x\rm", f"{i + 1}/{i + 1}")
+    press("f", "not dark", seconds=5)
+    press("\x1b[H\x1b[B\r.", "17:10", seconds=1)
+    press("o", "f plan the fronts")
+    press("f", "Turns: 0", seconds=5)
+    press("\x1b[B", "stop 2 of 20", seconds=1)
+    press("\r", "f plan the fronts")
     os.write(terminal, b"\rq")
     deadline = time.monotonic() + 30
     while child.poll() is None:
@@ -72,4 +88,5 @@ finally:
 assert child.returncode == 0
 with open("show.json") as saved:
     objects = [stop["object"] for stop in json.load(saved)["stops"]]
-assert objects == [{"star": "s119999"}, {"constellation": "Figure3x"}], objects
+southern = [{"constellation": f"Low{i}x"} for i in range(2, STOPS)]
+assert objects == [{"star": "s119999"}, {"constellation": "Figure3x"}, *southern], objects
