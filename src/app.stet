@@ -144,6 +144,11 @@ spec fn is_hidden_at(catalog: Catalog, dome: Dome, seat: Seat, stop: Stop) -> Bo
   }
 }
 
+// How many seats are really comfortable at a stop.
+pub spec fn App.true_count(self, stop: Stop) -> Int {
+  @theater.seats.count(seat => is_comfortable_at(@catalog.value, @theater.dome, seat, stop))
+}
+
 pub fn App.sights_at(self, stop: Stop) -> List<Sight> {
   claim result.size == @theater.seats.size
   claim every i, seat in @theater.seats {
@@ -155,8 +160,7 @@ pub fn App.sights_at(self, stop: Stop) -> List<Sight> {
   }
 
   // The number that the presenter acts on is the number of seats that are really comfortable.
-  claim audience.total(result).comfortable
-    == @theater.seats.count(seat => is_comfortable_at(@catalog.value, @theater.dome, seat, stop))
+  claim audience.total(result).comfortable == @true_count(stop)
 
   to_room = stop.setting.to_room(@theater.dome)
   points = stop.object.positions(@catalog.value).map(position => to_room.apply(position))
@@ -171,7 +175,11 @@ pub fn App.sights_at(self, stop: Stop) -> List<Sight> {
 }
 
 // The panel's total of comfortable seats at a stop.
-pub fn App.comfortable_at(self, stop: Stop) -> Size { audience.total(@sights_at(stop)).comfortable }
+pub fn App.comfortable_at(self, stop: Stop) -> Size {
+  claim result == @true_count(stop)
+
+  audience.total(@sights_at(stop)).comfortable
+}
 
 pub fn App.choose_seat(edit self, seat: Size) {
   require seat < @theater.seats.size
@@ -217,6 +225,9 @@ pub fn App.set_time(edit self, time: ShowTime) { @change_setting(Setting { ..@se
 
 // Changes the sky, and centers the object in it.
 pub fn App.go_to(edit self, setting: Setting) {
+  // So the panel then counts the same object in just that sky, and the tour is as it was.
+  claim identical(self, App { ..old self, setting, camera: @camera, is_following: @is_following })
+
   @setting = setting
   @center_object()
 }

@@ -13,6 +13,10 @@ pub data Sky { hours: Int, setting: Setting, count: Size, is_dark: Bool }
 
 // Returns them in order of time, without any that's beyond the calendar's ends.
 pub fn find(app: App, object: Object) -> List<Sky> {
+  claim every found in result {
+    found.count == app.true_count(Stop { object, setting: found.setting })
+  }
+
   var skies = List<Sky>()
   for hours in -hours_each_way..=hours_each_way {
     time = ShowTime.of(app.setting.time + 1h * hours) else continue

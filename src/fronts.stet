@@ -30,8 +30,15 @@ fn turned(front: Bearing, degrees: Int) -> Bearing {
 // comfortable seats.
 pub data Choice { front: Bearing, change: Int, count: Size }
 
+pub spec fn Choice.is_true_of(self, app: App, stop: Stop) -> Bool {
+  @count == app.true_count(stop.with_front(@front))
+}
+
 // Tries each front for a stop. Its own comes first, and the rest are in the order that breaks ties.
 pub fn choices(app: App, stop: Stop) -> List<Choice> {
+  claim result.size == 24 and identical(result[0].front, stop.setting.front)
+  claim every choice in result { choice.is_true_of(app, stop) }
+
   cores.map(turns, turn => {
     front = turned(stop.setting.front, turn)
     Choice { front, change: turn.abs(), count: app.comfortable_at(stop.with_front(front)) }
@@ -40,5 +47,8 @@ pub fn choices(app: App, stop: Stop) -> List<Choice> {
 
 // Returns the first of the choices with the highest count.
 pub fn best(choices: [Choice]) -> Choice {
+  claim any choice in choices { identical(choice, result) }
+  claim every choice in choices { choice.count <= result.count }
+
   choices.max_by(choice => choice.count) else panic("there's always a front")
 }

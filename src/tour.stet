@@ -6,6 +6,9 @@ import ./theater { Bearing }
 pub data Stop { object: Object, setting: Setting }
 
 pub fn Stop.with_front(self, front: Bearing) -> Stop {
+  claim result.object == @object and result.setting.time == @setting.time
+  claim identical(result.setting.place, @setting.place) and identical(result.setting.front, front)
+
   Stop { ..self, setting: Setting { ..@setting, front } }
 }
 

@@ -6,12 +6,39 @@ import ./theater { Bearing }
 // A stop's front and count as they are, and as the plan has them.
 pub data Proposal { before: Choice, after: Choice }
 
+// Whether a plan's counts are the true ones for this tour, and none of them goes down.
+pub spec fn is_sound(plan: [Proposal], app: App) -> Bool {
+  plan.size == app.tour.stops.size and every i, stop in app.tour.stops {
+    plan[i].before.count == app.true_count(stop)
+      and plan[i].after.is_true_of(app, stop)
+      and plan[i].after.count >= plan[i].before.count
+  }
+}
+
 // Returns a proposal for each stop.
 pub fn make(app: App) -> List<Proposal> {
+  claim is_sound(result, app)
+
   choose(app.tour.stops.map(stop => fronts.choices(app, stop)))
 }
 
 pub fn accept(edit app: App, plan: [Proposal]) {
+  // Only fronts change. No stop is added, dropped or moved, and the chart keeps its sky.
+  claim app.tour.stops.size == (old app).tour.stops.size
+  claim every i, stop in (old app).tour.stops {
+    identical(app.tour.stops[i], stop.with_front(plan[i].after.front))
+  }
+
+  claim identical(app.setting, (old app).setting) and app.object == (old app).object
+
+  // Each stop gets the count that was offered, and no stop ends up with fewer than it had.
+  claim if is_sound(plan, old app) {
+    every i, stop in app.tour.stops {
+      app.true_count(stop) == plan[i].after.count
+        and app.true_count(stop) >= (old app).true_count((old app).tour.stops[i])
+    }
+  }
+
   app.tour.set_fronts(plan.map(proposal => proposal.after.front))
 }
 
@@ -26,8 +53,17 @@ fn turns_between(from: Bearing, to: Bearing) -> Int {
   if heading(from) == heading(to) { 0 } else { 1 }
 }
 
+spec fn is_allowed(choice: Choice, choices: [Choice]) -> Bool {
+  (any other in choices { identical(other, choice) })
+    and choice.count >= choices[0].count
+    and (every other in choices { 10 * choice.count >= 9 * other.count })
+    and (choice.count > 0 or identical(choice, choices[0]))
+}
+
 // The choices that a plan may give a stop, whose own is the first.
 fn allowed(choices: [Choice]) -> List<Choice> {
+  claim result.size > 0 and every choice in result { is_allowed(choice, choices) }
+
   (own, best) = (choices[0], fronts.best(choices))
   if best.count == 0 { return [own] }
   choices.filter(choice => 10 * choice.count >= 9 * best.count and choice.count >= own.count)
@@ -38,6 +74,8 @@ data Route { first: Choice, turns: Int, seats: Int, change: Int }
 
 // Returns the best of a stop's routes, counting any turn from the front before it.
 fn best_route(routes: [Route], previous: Bearing?) -> Route {
+  claim any route in routes { identical(route.first, result.first) }
+
   routes
       .map(route => {
         turn = turns_between(previous else route.first.front, route.first.front)
@@ -65,13 +103,26 @@ fn route_from(first: Choice, onward: [Route]) -> Route {
 // Takes each stop's choices. The routes are worked out from the last stop back, and then followed
 // from the first, so that the earliest stop settles a tie.
 fn choose(stops: [List<Choice>]) -> List<Proposal> {
+  claim result.size == stops.size
+  claim every i, choices in stops {
+    identical(result[i].before, choices[0]) and is_allowed(result[i].after, choices)
+  }
+
   var routes = List.filled(stops.size + 1, List<Route>())
   for i in reverse 0..stops.size {
+    invariant every k in i..stops.size {
+      every route in routes[k] { is_allowed(route.first, stops[k]) }
+    }
+
     routes[i] = allowed(stops[i]).map(choice => route_from(choice, routes[i + 1]))
   }
 
   var plan = List<Proposal>()
   for i, choices in stops {
+    invariant plan.size == i and every k in 0..i {
+      identical(plan[k].before, stops[k][0]) and is_allowed(plan[k].after, stops[k])
+    }
+
     after = best_route(routes[i], plan.last()?.after.front).first
     plan.push(Proposal { before: choices[0], after })
   }
