@@ -64,6 +64,12 @@ test "time stops at the end of the calendar" {
 
 test "? lists the keys" { expect screen_after("?").contains("turn the sky") }
 
+test "the help explains both uses of f" {
+  help = dialog_after("?")
+  expect help.has("f find the best times and fronts for the object")
+  expect help.has("o, then f plan the tour's fronts, for comfort with few turns")
+}
+
 test "a search lists what matches, and Enter chooses the selected one" {
   expect screen_after("/siri").contains("alf-CMa, mag -1.5    SE 141°, 14° up")
   var screen = Screen(sample_app())
