@@ -1,7 +1,10 @@
 # Notes
 
 ## Open questions about the spec
-None.
+- May a one-front plan cost a stop some of its comfortable seats? Its ticket prefers the highest sum
+  and waives the nine tenths, but doesn't name rule 10, so that rule is kept. A front that would cost
+  any stop a seat is passed over, even if its sum is the highest. If all 24 would, no one front will
+  do, which is likely once a usual plan with turns has been accepted.
 
 ## Rules that must always hold
 1. An object is called comfortable for a seat only when nothing is in the way and it's within the
@@ -17,9 +20,11 @@ None.
 8. Saving the tour never overwrites what someone else has saved.
 9. However a constellation's name is accented or capitalized, she finds all of it, and its verdicts
    are about all of it.
-10. Accepting a plan for the tour never leaves any stop with fewer comfortable seats than it had.
+10. Accepting a plan for the tour, usual or one-front, never leaves any stop with fewer comfortable
+    seats than it had.
 11. Every count that she's offered, among the best skies or in a plan, is exactly what the panel
     shows when she goes there.
+12. A one-front plan that she accepts leaves the tour with no turns, and changes only its fronts.
 
 ## Other rules
 - Comfort is judged apart from the four categories, so a reclined seat can have an object overhead
@@ -74,3 +79,6 @@ None.
   it was written.
 - Esc in a plan goes back to the tour's list. After Esc or Enter, that list's cursor and the
   current stop are where they were. Enter on a plan that changes nothing saves nothing.
+- A one-front plan marks a stop "no front helps" only if it has no comfortable seat at any of the 24
+  shared fronts, nor at any of the 24 that the usual plan tries from its own.
+- Switching plans keeps the cursor on its stop. With no stops, `1` does nothing.
