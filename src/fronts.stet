@@ -21,17 +21,25 @@ pub fn heading(front: Bearing) -> Int {
   ((front * F64(parts)).round().to_int() else panic("a bearing is finite")).floor_mod(full_circle)
 }
 
+// Returns a bearing from 0 up to 360.
 fn turned(front: Bearing, degrees: Int) -> Bearing {
-  if degrees == 0 { return front }
   F64((heading(front) + degrees * parts).floor_mod(full_circle)) / F64(parts)
 }
 
-// `change` is the degrees from the present front, the shorter way round, and `count` is the
-// comfortable seats.
+// `change` is the parts of a degree from the present front, the shorter way round, and `count` is
+// the comfortable seats.
 pub data Choice { front: Bearing, change: Int, count: Size }
 
 pub spec fn Choice.is_true_of(self, app: App, stop: Stop) -> Bool {
   @count == app.true_count(stop.with_front(@front))
+}
+
+// A stop that already faces the wanted way keeps its front as it's written.
+fn try_front(app: App, stop: Stop, wanted: Bearing) -> Choice {
+  apart = (heading(wanted) - heading(stop.setting.front)).abs()
+  front = if apart == 0 { stop.setting.front } else { wanted }
+  count = app.comfortable_at(stop.with_front(front))
+  Choice { front, change: min(apart, full_circle - apart), count }
 }
 
 // Tries each front for a stop. Its own comes first, and the rest are in the order that breaks ties.
@@ -39,9 +47,17 @@ pub fn choices(app: App, stop: Stop) -> List<Choice> {
   claim result.size == 24 and identical(result[0].front, stop.setting.front)
   claim every choice in result { choice.is_true_of(app, stop) }
 
+  own = stop.setting.front
+  cores.map(turns, turn => try_front(app, stop, if turn == 0 { own } else { turned(own, turn) }))
+}
+
+// Tries each of the first stop's fronts on the whole tour. For each, it returns a choice per stop.
+pub fn shared_choices(app: App) -> List<List<Choice>> {
+  require not app.tour.stops.is_empty()
+
   cores.map(turns, turn => {
-    front = turned(stop.setting.front, turn)
-    Choice { front, change: turn.abs(), count: app.comfortable_at(stop.with_front(front)) }
+    front = turned(app.tour.stops[0].setting.front, turn)
+    app.tour.stops.map(stop => try_front(app, stop, front))
   })
 }
 
