@@ -297,8 +297,7 @@ fn plan_line(app: App, stop: Stop, proposal: Proposal) -> Text {
     "{setting.azimuth_text(choice.front).pad_end(8)}{"{choice.count}".pad_start(9)}"
   })
 
-  // Any other stop gets nine tenths of at least one seat.
-  mark = if proposal.after.count == 0 { "  no front helps" } else { "" }
+  mark = if proposal.is_beyond_help { "  no front helps" } else { "" }
   "{stop_title(app, stop)}{time}  {cells.join(" → ")}{mark}"
 }
 

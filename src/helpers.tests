@@ -42,6 +42,7 @@ pub fn touring(stops: Str) -> App {
   app
 }
 
+pub const six_stops = "Orion, Sirius, Taurus, Gemini, Cassiopeia, Polaris"
 pub const eight_stops = "Orion, Sirius, Taurus, Gemini, Cassiopeia, Ursa Major, Polaris, Andromeda"
 pub const uneven_stops = "Orion@150, Sirius, Gemini@105"
 

@@ -3,8 +3,9 @@ import ./app { App }
 import ./fronts { Choice, heading }
 import ./theater { Bearing }
 
-// A stop's front and count as they are, and as the plan has them.
-pub data Proposal { before: Choice, after: Choice }
+// A stop's front and count as they are, and as the plan has them. It's beyond help if no front
+// that was tried makes any seat comfortable.
+pub data Proposal { before: Choice, after: Choice, is_beyond_help: Bool }
 
 // Whether a plan's counts are the true ones for this tour, and none of them goes down.
 pub spec fn is_sound(plan: [Proposal], app: App) -> Bool {
@@ -124,7 +125,8 @@ fn choose(stops: [List<Choice>]) -> List<Proposal> {
     }
 
     after = best_route(routes[i], plan.last()?.after.front).first
-    plan.push(Proposal { before: choices[0], after })
+    is_beyond_help = choices.all(choice => choice.count == 0)
+    plan.push(Proposal { before: choices[0], after, is_beyond_help })
   }
 
   plan

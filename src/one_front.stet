@@ -1,0 +1,47 @@
+// A plan that gives every stop of the tour the same front, so that the sky never turns.
+import ./app { App }
+import ./fronts { Choice, heading }
+import ./tour_plan { Proposal }
+
+// Why no one front will do.
+pub table Refusal | reason: Str {
+  suits_nobody    | "None of the 24 fronts gives any stop a comfortable seat."
+  costs_seats     | "Each of the 24 fronts would leave some stop with fewer comfortable seats."
+}
+
+pub type Offer = plan(List<Proposal>) | refusal(Refusal)
+
+// `usual` is the tour's usual plan, which has already counted each stop at its own fronts.
+pub fn make(app: App, usual: [Proposal]) -> Offer {
+  require usual.size == app.tour.stops.size and usual.size > 0
+
+  choose(fronts.shared_choices(app), usual)
+}
+
+fn seats(stops: [Choice]) -> Int { stops.sum(stop => stop.count) }
+
+fn costs_no_seat(stops: [Choice], usual: [Proposal]) -> Bool {
+  for i, stop in stops {
+    if stop.count < usual[i].before.count { return false }
+  }
+
+  true
+}
+
+// Each of `shared` is what one front gives the stops. No plan may cost a stop seats, even for a
+// higher sum (rule 10 in NOTES.md).
+fn choose(shared: [List<Choice>], usual: [Proposal]) -> Offer {
+  useful = shared.filter(stops => seats(stops) > 0)
+  if useful.is_empty() { return :refusal(:suits_nobody) }
+
+  best = useful
+      .filter(stops => costs_no_seat(stops, usual))
+      .min_by(stops => (-seats(stops), stops.sum(stop => stop.change), heading(stops[0].front)))
+    else return :refusal(:costs_seats)
+
+  :plan(List.filled_by(usual.size, i => Proposal {
+    before: usual[i].before,
+    after: best[i],
+    is_beyond_help: usual[i].is_beyond_help and shared.all(stops => stops[i].count == 0),
+  }))
+}
