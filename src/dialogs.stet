@@ -27,6 +27,7 @@ const key_guide = [
   ("f", "find the best times and fronts for the object"),
   ("m o", "add the object to the tour, open the tour"),
   ("o, then f", "plan the tour's fronts, for comfort with few turns"),
+  ("o, f, 1", "switch to a plan with one front and no turns, or back"),
   ("n b", "go to the next stop, go back"),
   ("q", "quit"),
 ]
@@ -288,7 +289,7 @@ fn Screen.move_stop(edit self, to: Int) {
 
 // This leaves the tour's list as it is, to come back to.
 fn Screen.open_plan(edit self) {
-  (@dialog, @plan, @plan_row) = (:plan, tour_plan.make(@app), 0)
+  (@dialog, @plan, @one_front, @plan_row) = (:plan, tour_plan.make(@app), none, 0)
 }
 
 fn plan_line(app: App, stop: Stop, proposal: Proposal) -> Text {
@@ -306,10 +307,37 @@ fn Screen.offer_plan(edit self) {
     return ui.text("No stops to plan. On the chart, search for an object, and press m to add it.")
   }
 
-  before = tour_plan.turns(@plan.map(proposal => proposal.before))
-  after = tour_plan.turns(@plan.map(proposal => proposal.after))
+  match @one_front {
+    none => @list_plan(@plan)
+    some(:plan(plan)) => @list_plan(plan)
+    some(:refusal(refusal)) => @explain_refusal(refusal)
+  }
+
+  is_usual = @one_front is none
+  which = if is_usual {
+    "This is the usual plan. Press 1 for a one-front plan."
+  } else {
+    "This is the one-front plan. Press 1 for the usual plan."
+  }
+
+  ui.label(which, style: palette.style(:heading))
+  if is_typed('1') {
+    @one_front = if is_usual { one_front.make(@app, @plan) } else { none }
+  }
+}
+
+fn Screen.explain_refusal(edit self, refusal: Refusal) {
+  ui.label("No one front will do.", style: palette.style(:warning))
+  ui.text(refusal.reason)
+  ui.label("Enter go back to the tour", style: palette.style(:muted))
+  if ui.is_pressed(:enter) { @dialog = :tour }
+}
+
+fn Screen.list_plan(edit self, plan: [Proposal]) {
+  before = tour_plan.turns(plan.map(proposal => proposal.before))
+  after = tour_plan.turns(plan.map(proposal => proposal.after))
   ui.label("Turns: {before} → {after}", style: palette.style(:heading))
-  if @plan.all(proposal => proposal.after == proposal.before) {
+  if plan.all(proposal => proposal.after == proposal.before) {
     ui.label("Nothing would change.", style: palette.style(:chosen))
   }
 
@@ -317,17 +345,17 @@ fn Screen.offer_plan(edit self) {
     "object         time   front comfortable → front comfortable",
     style: palette.style(:muted),
   )
-  @plan_row = ui.list("plan", @plan.size, @plan_row, height: :at_most(list_rows), i => {
-    ui.label(plan_line(@app, @app.tour.stops[i], @plan[i]))
+  @plan_row = ui.list("plan", plan.size, @plan_row, height: :at_most(list_rows), i => {
+    ui.label(plan_line(@app, @app.tour.stops[i], plan[i]))
   })
 
   ui.label(
-    "Enter accept the whole plan  ↑ ↓ stop {@plan_row + 1} of {@plan.size}",
+    "Enter accept the whole plan  ↑ ↓ stop {@plan_row + 1} of {plan.size}",
     style: palette.style(:muted),
   )
 
   if ui.is_pressed(:enter) {
-    tour_plan.accept(edit @app, @plan)
+    tour_plan.accept(edit @app, plan)
     selected = @selected
     @open_tour()
     @selected = selected

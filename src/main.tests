@@ -4,7 +4,7 @@ import sockets { FakeSignals }
 import system { FakeDisk, FakeEnv, FakeLog, FakeStdin, FakeStdout }
 import tasks
 import unix { FakeTerminal }
-import ./helpers { eight_stops, stray_quote, touring, uneven_stops }
+import ./helpers { eight_stops, six_stops, stray_quote, touring, uneven_stops }
 
 with Env = FakeEnv.new(),
   Fs, Disk = FakeDisk.new(),
@@ -418,4 +418,31 @@ test "accepting a plan doesn't overwrite a tour that was saved while it was on t
   expect io.read_text("show.json") == tour_of_one_star()
   expect code == 1 and Stdout.out.contains("isn't saved")
   expect Stdout.out.contains(tour_text(touring("Orion@150, Sirius@150, Gemini@105")))
+}
+
+test "a one-front plan is saved when it's accepted, and switching saves nothing" {
+  run_as_written()
+  (stops, planned) = each(
+    (six_stops, "{six_stops.replace(",", "@135,")}@135"),
+    ("Orion@187, Sirius", "Orion@142, Sirius@142"),
+  )
+
+  // Any save would drop the blank lines.
+  before = "{tour_text(touring(stops))}\n\n"
+  io.save("show.json", before)
+  Env.arguments = ["--tour", "show.json"]
+  Stdin.after(1s, "of111\x1b")
+  Stdin.after(3s, "f1\r")
+  Stdin.after(5s, "\x1bq")
+  (code, _) = tasks.all(
+    () => main(),
+    () => {
+      for wanted in [before, tour_text(touring(planned))] {
+        _ = tasks.sleep(2s)
+        expect io.read_text("show.json") == wanted
+      }
+    },
+  )
+
+  expect code == 0
 }

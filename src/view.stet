@@ -10,6 +10,7 @@ import ./best_skies { Sky }
 import ./chart
 import ./fronts
 import ./input { Mistake }
+import ./one_front { Offer, Refusal }
 import ./palette { Ink }
 import ./panel
 import ./search { Object }
@@ -32,6 +33,8 @@ pub type Screen {
   seat_rows: Frozen<List<SeatRow>> = Frozen.of([]),
   skies: List<Sky> = [],
   plan: List<Proposal> = [],
+  // This is shown in place of the usual plan, unless it's none.
+  one_front: Offer? = none,
   plan_row: Size = 0,
 }
 

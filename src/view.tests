@@ -1,6 +1,6 @@
 // A Session runs the view with no terminal.
 import ./helpers {
-  app_with, eight_stops, mixed_bootes, sample_app, sample_catalog, touring, uneven_stops,
+  app_with, eight_stops, mixed_bootes, sample_app, sample_catalog, six_stops, touring, uneven_stops,
 }
 import ./samples
 import ./sightline { Sight }
@@ -438,13 +438,14 @@ test "f in the tour offers a plan, all within 80 by 24" {
     "Polaris 21:00 S 180° 0 → NNE 15° 86",
     "Andromeda 21:00 S 180° 20 → WSW 255° 65",
     "Enter accept the whole plan ↑ ↓ stop 1 of 8",
+    "This is the usual plan. Press 1 for a one-front plan.",
   ]
 }
 
 test "Esc goes back to the tour's list, and no other key changes the tour under a plan" {
   var screen = Screen(touring(eight_stops))
   listed = type_keys(edit screen, "o{down}")
-  expect type_keys(edit screen, "f{down}{down}x][mnf{escape}") == listed
+  expect type_keys(edit screen, "f{each("", "1")}{down}{down}x][mnf{escape}") == listed
   expect screen.app.tour == touring(eight_stops).tour
 }
 
@@ -496,3 +497,101 @@ test "with no stops, f says so" {
   expect dialog_after("of\r")[0].starts_with("No stops to plan.")
   expect screen_after("of\r{escape}") == screen_after("o")
 }
+
+test "the help explains 1" {
+  expect dialog_after("?").has("o, f, 1 switch to a plan with one front and no turns, or back")
+}
+
+test "1 switches to a one-front plan and back, all within 80 by 24" {
+  var screen = Screen(touring(six_stops))
+  usual = type_keys(edit screen, "of", (80, 24))
+  in_both: List<Text> = [
+    "object time front comfortable → front comfortable",
+    "Orion 21:00 S 180° 64 → SE 135° 78",
+    "Sirius 21:00 S 180° 36 → SE 135° 89",
+    "Taurus 21:00 S 180° 65 → SE 135° 66",
+    "Gemini 21:00 S 180° 33 → SE 135° 82",
+  ]
+  expect dialog_lines(usual)[..8]
+    == ["Turns: 0 → 1"]
+      + in_both
+      + ["Cassiopeia 21:00 S 180° 0 → NNW 330° 64", "Polaris 21:00 S 180° 0 → NNW 330° 85"]
+  expect dialog_lines(type_keys(edit screen, "1", (80, 24)))
+    == ["Turns: 0 → 0"] + in_both + [
+      "Cassiopeia 21:00 S 180° 0 → SE 135° 0",
+      "Polaris 21:00 S 180° 0 → SE 135° 0",
+      "Enter accept the whole plan ↑ ↓ stop 1 of 6",
+      "This is the one-front plan. Press 1 for the usual plan.",
+    ]
+  expect type_keys(edit screen, "1", (80, 24)) == usual
+  expect type_keys(edit screen, "1{escape}f", (80, 24)) == usual
+  expect screen.app.tour == touring(six_stops).tour
+}
+
+test "Enter accepts the plan that's on the screen, and the chart keeps its front" {
+  var screen = Screen(touring(six_stops))
+  chart_before = type_keys(edit screen, "n")
+  (switches, last_front) = each(("1", 135.0), ("11", 330.0), ("111", 135.0))
+  listed = dialog_lines(type_keys(edit screen, "o{down}f{switches}\r", (80, 24)))
+  for i, front in [135.0, 135.0, 135.0, 135.0, last_front, last_front] {
+    expect listed[i + 1].contains(" {front}° 21:00")
+  }
+
+  expect screen.dialog == :tour and screen.selected == 1
+  expect dialog_lines(type_keys(edit screen, "f{switches}"))[1] == "Nothing would change."
+  expect type_keys(edit screen, "\r{escape}") == chart_before
+}
+
+test "a one-front plan marks a stop that no front helps, and turns it too" {
+  var screen = Screen(touring("Orion, Canopus, Sirius"))
+  expect dialog_lines(type_keys(edit screen, "of1", (80, 24)))[2..5] == [
+    "Orion 21:00 S 180° 64 → SSE 150° 81",
+    "Canopus 21:00 S 180° 0 → SSE 150° 0 no front helps",
+    "Sirius 21:00 S 180° 36 → SSE 150° 89",
+  ]
+}
+
+test "a one-front plan judges each stop at its own time, and leaves that alone" {
+  var screen = Screen(sample_app())
+  listed = dialog_lines(type_keys(edit screen, "/orion\r]]m>>>>/leo\r[[[[[[[[mof1"))
+  expect listed[0] == "Turns: 1 → 0"
+  expect listed[2..4]
+    == ["Orion 21:00 SSW 210° 37 → SSE 150° 81", "Leo 01:00 E 90° 65 → SSE 150° 75"]
+  stops = screen.app.tour.stops
+  _ = type_keys(edit screen, "\r{escape}")
+  expect screen.app.tour.stops == stops.map(stop => stop.with_front(150.0))
+  expect ["b", "n"].map(key => total_on(type_keys(edit screen, key))) == [81, 75]
+}
+
+test "it says why no one front will do, and she can go back to the tour or the usual plan" {
+  (stops, reason) = each(
+    ("Canopus, Achernar@90", "None of the 24 fronts gives any stop a comfortable seat."),
+    (uneven_stops, "Each of the 24 fronts would leave some stop with fewer comfortable seats."),
+  )
+  var screen = Screen(touring(stops))
+  listed = type_keys(edit screen, "o{down}")
+  expect dialog_lines(type_keys(edit screen, "f1", (80, 24))) == [
+    "No one front will do.",
+    reason,
+    "Enter go back to the tour",
+    "This is the one-front plan. Press 1 for the usual plan.",
+  ]
+  expect type_keys(edit screen, each("\r", escape)) == listed
+  expect type_keys(edit screen, "f11{down}").contains("stop 2 of")
+  expect screen.app.tour == touring(stops).tour
+}
+
+test "switching keeps the cursor on its stop in a long plan, within 80 by 24" {
+  var screen = Screen(touring("{"Sirius@150, ".repeat(29)}Canopus@150"))
+  shown = type_keys(edit screen, "of{down.repeat(29)}1", (80, 24))
+  for text in [
+    "Nothing would change.",
+    "no front helps",
+    "stop 30 of 30",
+    "is the one-front plan",
+  ] {
+    expect shown.contains(text)
+  }
+}
+
+test "with no stops, 1 still says so" { expect screen_after("of1") == screen_after("of") }

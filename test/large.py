@@ -75,6 +75,9 @@ try:
     press("o", "f plan the fronts")
     press("f", "Turns: 0", seconds=5)
     press("\x1b[B", "stop 2 of 20", seconds=1)
+    press("1", "This is the one-front plan", seconds=5)
+    press("\x1b[B", "stop 3 of 20", seconds=1)
+    press("1", "This is the usual plan", seconds=1)
     press("\r", "f plan the fronts")
     os.write(terminal, b"\rq")
     deadline = time.monotonic() + 30
