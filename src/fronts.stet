@@ -36,6 +36,8 @@ pub spec fn Choice.is_true_of(self, app: App, stop: Stop) -> Bool {
 
 // A stop that already faces the wanted way keeps its front as it's written.
 fn try_front(app: App, stop: Stop, wanted: Bearing) -> Choice {
+  claim result.is_true_of(app, stop) and heading(result.front) == heading(wanted)
+
   apart = (heading(wanted) - heading(stop.setting.front)).abs()
   front = if apart == 0 { stop.setting.front } else { wanted }
   count = app.comfortable_at(stop.with_front(front))
@@ -54,6 +56,13 @@ pub fn choices(app: App, stop: Stop) -> List<Choice> {
 // Tries each of the first stop's fronts on the whole tour. For each, it returns a choice per stop.
 pub fn shared_choices(app: App) -> List<List<Choice>> {
   require not app.tour.stops.is_empty()
+
+  claim result.size == 24
+  claim every stops in result {
+    stops.size == app.tour.stops.size and every i, stop in app.tour.stops {
+      stops[i].is_true_of(app, stop) and heading(stops[i].front) == heading(stops[0].front)
+    }
+  }
 
   cores.map(turns, turn => {
     front = turned(app.tour.stops[0].setting.front, turn)

@@ -1,7 +1,7 @@
 // A plan that gives every stop of the tour the same front, so that the sky never turns.
 import ./app { App }
 import ./fronts { Choice, heading }
-import ./tour_plan { Proposal }
+import ./tour_plan { Proposal, has_one_front, is_sound }
 
 // Why no one front will do.
 pub table Refusal | reason: Str {
@@ -14,6 +14,9 @@ pub type Offer = plan(List<Proposal>) | refusal(Refusal)
 // `usual` is the tour's usual plan, which has already counted each stop at its own fronts.
 pub fn make(app: App, usual: [Proposal]) -> Offer {
   require usual.size == app.tour.stops.size and usual.size > 0
+
+  claim if result is :plan(plan) { has_one_front(plan) }
+  claim if result is :plan(plan) and is_sound(usual, app) { is_sound(plan, app) }
 
   choose(fronts.shared_choices(app), usual)
 }
@@ -28,9 +31,30 @@ fn costs_no_seat(stops: [Choice], usual: [Proposal]) -> Bool {
   true
 }
 
+spec fn will_do(stops: [Choice], usual: [Proposal]) -> Bool {
+  stops.size == usual.size
+    and stops.sum(stop => stop.count) > 0
+    and every i, stop in stops { stop.count >= usual[i].before.count }
+}
+
 // Each of `shared` is what one front gives the stops. No plan may cost a stop seats, even for a
 // higher sum (rule 10 in NOTES.md).
 fn choose(shared: [List<Choice>], usual: [Proposal]) -> Offer {
+  require every stops in shared { stops.size == usual.size }
+
+  claim if result is :plan(plan) {
+    plan.size == usual.size and any stops in shared {
+      every i, proposal in plan {
+        identical(proposal.before, usual[i].before)
+          and identical(proposal.after, stops[i])
+          and proposal.after.count >= proposal.before.count
+      }
+    }
+  }
+
+  // It refuses only when no front will do.
+  claim (result is :plan(_)) == any stops in shared { will_do(stops, usual) }
+
   useful = shared.filter(stops => seats(stops) > 0)
   if useful.is_empty() { return :refusal(:suits_nobody) }
 

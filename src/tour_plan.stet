@@ -16,6 +16,12 @@ pub spec fn is_sound(plan: [Proposal], app: App) -> Bool {
   }
 }
 
+pub spec fn has_one_front(plan: [Proposal]) -> Bool {
+  every proposal in plan {
+    heading(proposal.after.front) == heading(plan[0].after.front)
+  }
+}
+
 // Returns a proposal for each stop.
 pub fn make(app: App) -> List<Proposal> {
   claim is_sound(result, app)
@@ -37,6 +43,13 @@ pub fn accept(edit app: App, plan: [Proposal]) {
     every i, stop in app.tour.stops {
       app.true_count(stop) == plan[i].after.count
         and app.true_count(stop) >= (old app).true_count((old app).tour.stops[i])
+    }
+  }
+
+  // After a one-front plan, she never has to turn the sky.
+  claim if has_one_front(plan) {
+    every i in 1..app.tour.stops.size {
+      heading(app.tour.stops[i].setting.front) == heading(app.tour.stops[i - 1].setting.front)
     }
   }
 
