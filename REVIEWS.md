@@ -44,3 +44,55 @@ and front 180, unless they say otherwise.
    without its names, and a search for Sirius finds nothing.
 8. **Should a span of time be refused when it could be an offset?** `2027-01-07 23:00-01:00` is taken
    for 23:00 at an hour behind UTC, and the chart goes to 00:00 on the 8th.
+
+## 2027-01-07, second review, at 10dc0c5
+**Two small bugs found.** This looked where the first review didn't, through the built program on a
+terminal. Examples use the sample at 2027-01-07 21:00 UTC and front 180, unless they say otherwise.
+
+### Bugs
+1. **The view from a seat that lies flat ignores which way it faces.**
+   - Input: the dome `{"radius": 3, "tilt": 0, "place": {"latitude": 40, "longitude": 0}, "neck":
+     {"turn": 60, "up": 45, "down": 45}}`, and one seat at 0, 0, 0 with `facing` 180 and `recline` 90,
+     as for a child on the floor of a portable dome. Press `v` and `-`.
+   - Right answer: S at the top of the chart, since her feet point north and her head south. That's
+     what `recline` 89 and 89.9 show.
+   - What it did: N is at the top, so the view is upside down, and `u` leaves it so. With `facing` 90
+     or -90 it's a quarter turn out. Only `facing` 0 is right.
+2. **A Greek iota subscript isn't ignored, so a constellation is judged by half of its lines.**
+   - Input: `--lines` with the rows `Λαγῳός,alf-Ori bet-Ori` and `Λαγωος,bet-Ori alf-Car`. Search for
+     `Λαγῳός`.
+   - Right answer: one constellation with no comfortable seat, since Canopus is down, as it is for
+     `Λαγωός`. NOTES.md says that U+0300 to U+036F are ignored, this mark is U+0345, and rule 9 applies.
+   - What it did: there are two constellations, and 80 seats are called comfortable. With the first
+     row alone, a search for `λαγωος` finds nothing. `ΛΑΓΩΙΟΣ`, the name in capitals, does find it, so
+     the rules for capitals and for accents pull apart here, and it may be NOTES.md that has to give.
+
+### What else was tried
+- 60 random sessions of searches, seats, tour edits and plans, typed a key at a time and all at once.
+  The screens and the saved tours agreed, and Ctrl-L changed no text.
+- Terminals with 16, 256 and all colors, and NO_COLOR. Fourteen settings of TZ, with summer time in 2040.
+- Unknown fields at each depth of the dome and the tour, null and NaN, and tours edited by hand, with
+  offsets, a leap second, a byte order mark or CRLF. Each was refused, or read and saved rightly.
+- 28 pairs of spellings in nine scripts, CSV rows with too few or too many cells, and 50 typed times
+  and places.
+- Lines along the rim, round the whole sky, of no length and of nearly 180°, at both poles and the
+  equator, with tilts of 0, 20 and 90. Nothing panicked.
+- A round theater of 436 seats that face inward, and a tour of 2,000 stops, whose plan took 5 s.
+
+### For the owner to decide
+These follow on from the eight above, which are still open.
+
+9. **Should editing the tour lose her place in it?** At stop 3 of 5, remove stop 5 with `x`, press Esc,
+   and then `n`. It goes to stop 1, and not to stop 4.
+10. **Should an obstruction that's far outside the dome be refused, as a seat is?** With the speaker
+    tower's position typed in centimeters (-360, 440, -160), the file loads with no warning, and Sirius
+    goes from 36 comfortable seats to 70.
+11. **Should the neck angles show without full color?** With TERM=xterm-256color and no COLORTERM, as
+    is common over ssh, the sky, the ground and the tinted sky are three neighboring dark grays (233,
+    234 and 235). With NO_COLOR nothing marks the tint.
+12. **Should spaces inside a name count?** Rows named `Ursa Major` with one space and with two make two
+    constellations, with no warning, and each is judged alone. So does a zero-width space at the end.
+13. **Should names that differ only in their accents ever be kept apart?** Rule 9 makes one
+    constellation of the Chinese mansions Wěi, in Scorpius, and Wèi, in Aries, with no warning.
+14. **Do very detailed figures matter?** With an outline of 2,000 points chosen, 436 seats and 30
+    obstructions, every key takes nearly half a second, even a pan. Thirty pans took 14 s, and `f` 16 s.
