@@ -1,10 +1,7 @@
 # Notes
 
 ## Open questions about the spec
-- May a one-front plan cost a stop some of its comfortable seats? Its ticket prefers the highest sum
-  and waives the nine tenths, but doesn't name rule 10, so that rule is kept. A front that would cost
-  any stop a seat is passed over, even if its sum is the highest. If all 24 would, no one front will
-  do, which is likely once a usual plan with turns has been accepted.
+None.
 
 ## Rules that must always hold
 1. An object is called comfortable for a seat only when nothing is in the way and it's within the
@@ -53,7 +50,10 @@
 - A search lists matches of the whole name, first those whose accents are as typed, then names that
   begin with the text, then the rest. Among equals, constellations come first, then brighter stars.
 - The accents that are ignored are Unicode's usual ones, U+0300 to U+036F, and the optional vowel
-  marks of Arabic and Hebrew. Rarer marks, and the vowel signs of Hindi or Thai, have to match.
+  marks of Arabic and Hebrew. Rarer marks, and the vowel signs of Hindi or Thai, have to match. The
+  Greek iota subscript, U+0345, isn't an accent: it counts as the letter ι, as it does in capitals.
+- Names that differ only in their accents are always one constellation, with no warning.
+- Stars' names come only from the column `name`. A list without it loads with no names or warning.
 - Seats' names are compared without their capitals, but their accents count.
 - `--stars` without `--lines` has no constellations. `--dome` and `--seats` go together.
 - What's below the horizon is drawn in gray, except at the widest zoom and from a seat.
@@ -79,6 +79,8 @@
   it was written.
 - Esc in a plan goes back to the tour's list. After Esc or Enter, that list's cursor and the
   current stop are where they were. Enter on a plan that changes nothing saves nothing.
+- A one-front plan never costs a stop a comfortable seat. A front that would is passed over, even if
+  its sum is the highest, and if all 24 would, no one front will do.
 - A one-front plan marks a stop "no front helps" only if it has no comfortable seat at any of the 24
   shared fronts, nor at any of the 24 that the usual plan tries from its own.
 - Switching plans keeps the cursor on its stop. With no stops, `1` does nothing.

@@ -45,6 +45,21 @@ test "a slip of the shift key doesn't split a constellation in two" {
   expect catalog.constellations[0].stars.size == 3
 }
 
+fn figures_named(names: [Str]) -> List<Text> {
+  var catalog = Catalog.read(three_stars)
+  catalog.read_lines("constellation,stars\n" + names.map(name => "{name},a b\n").join(""))
+  catalog.constellations.map(figure => figure.name)
+}
+
+test "accents never keep two constellations apart, but an iota subscript is a letter" {
+  expect figures_named(["Wěi", "Wèi"]) == ["Wěi"]
+  expect figures_named(["Λαγῳός", "ΛΑΓΩΙΟΣ", "Λαγω\u{345}ος", "Λαγωός"]) == ["Λαγῳός", "Λαγωός"]
+}
+
+test "a star's name comes only from the column called name" {
+  expect Catalog.read("id,proper,ra,dec,mag\na,Sirius,0,0,1\n").stars[0].name == ""
+}
+
 type Figure = kite | bar
 type Id = a | b | c
 data Stroke { figure: Figure, first: Id, second: Id, rest: List<Id> }
