@@ -266,6 +266,37 @@ test "an earlier version of her tour that someone puts back isn't overwritten" {
   expect [`"Orion"`, `"alf-CMa"`, `"alf-Lyr"`].all(stop => Stdout.out.contains(stop))
 }
 
+type Meddling = leaves_alone | deletes | puts_back
+
+test "quitting saves her tour once more, whatever became of its file" {
+  run_as_written()
+  meddling = each(Meddling.all)
+  Env.arguments = ["--tour", "show.json", "--time", "2027-01-07 21:00Z"]
+  Stdin.after(1s, "/orion\rm")
+  Stdin.after(3s, "/sirius\rm")
+  Stdin.after(5s, "q")
+  (code, _) = tasks.all(
+    () => main(),
+    () => {
+      _ = tasks.sleep(2s)
+      earlier = io.read_text("show.json")
+      _ = tasks.sleep(2s)
+      match meddling {
+        :leaves_alone => {}
+        :deletes => io.remove("show.json")
+        :puts_back => io.save("show.json", earlier)
+      }
+    },
+  )
+
+  (orion, both) = (tour_text(touring("Orion")), tour_text(touring("Orion, Sirius")))
+  if meddling == :puts_back {
+    expect code == 1 and io.read_text("show.json") == orion and Stdout.out.contains(both)
+  } else {
+    expect code == 0 and io.read_text("show.json") == both and not Stdout.out.contains(`"stops"`)
+  }
+}
+
 // A run that has found no tour in its file, and has added a stop for this star.
 fn run_with_stop(star: Size) -> State {
   var app = helpers.sample_app()
