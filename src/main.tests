@@ -297,6 +297,96 @@ test "quitting saves her tour once more, whatever became of its file" {
   }
 }
 
+table Event    | keys: Str {
+  adds_sirius  | "/sirius\rm"
+  adds_vega    | "/vega\rm"
+  removes_last | "o\x1b[Fx\x1b"
+  steps        | "n"
+  they_delete  | ""
+  they_save    | ""
+  they_restore | ""
+}
+
+table Exit | code: u8 {
+  quit     | 0
+  ctrl_c   | 130
+  hang_up  | 130
+}
+
+fn tour_on_disk() -> Text? { Fs.files.get("show.json").map(bytes => bytes.utf8_lossy()) }
+
+// Runs the program on a saved tour of Orion, and checks what's left of both sides' work at its end.
+fn check_ending(events: [Event], exit: Exit) {
+  app = touring("Orion, Sirius, Vega")
+  (sky, stops) = (app.catalog.value, app.tour.stops)
+  var hers: List<Stop> = [stops[0]], has_changed = false
+  first = tour_file.write(hers, sky)
+  var last_seen = copy first
+  io.save("show.json", first)
+  Env.arguments = ["--tour", "show.json", "--time", "2027-01-07 21:00Z"]
+  for i, event in events {
+    if not event.keys.is_empty() { Stdin.after(2s * (i + 1), event.keys) }
+  }
+
+  end = 2s * (events.size + 1)
+  match exit {
+    :quit => Stdin.after(end, "q")
+    :ctrl_c => Stdin.after(end, "\x03")
+    :hang_up => Signals.after(end, :hup)
+  }
+
+  (found, code) = tasks.all(
+    () => {
+      _ = tasks.sleep(1s)
+      for event in events {
+        before = copy hers
+        match event {
+          :adds_sirius => if hers.last() != stops[1] { hers.push(stops[1]) }
+          :adds_vega => if hers.last() != stops[2] { hers.push(stops[2]) }
+          :removes_last => _ = hers.pop()
+          :steps => {}
+          :they_delete => io.remove("show.json")
+          :they_save => io.save("show.json", "half an edit")
+          :they_restore => io.save("show.json", first)
+        }
+
+        _ = tasks.sleep(2s)
+        if hers != before {
+          has_changed = true
+          text = tour_file.write(hers, sky)
+          if tour_on_disk() == text { last_seen = text }
+        }
+      }
+
+      tour_on_disk()
+    },
+    () => main(),
+  )
+
+  text = tour_file.write(hers, sky)
+  is_theirs = found is some(held) and held != last_seen and held != text
+  expect tour_on_disk() == if has_changed and not is_theirs { text } else { found }
+  if has_changed and is_theirs {
+    expect code == 1 and Stdout.out.contains(text)
+  } else {
+    expect code == exit.code and not Stdout.out.contains(`"stops"`)
+  }
+}
+
+test "however a run ends, a tour that she changed is kept, and so is anyone else's" (
+  events: List<Event>,
+  exit: Exit,
+) {
+  run_as_written()
+  check_ending(events.first_items(8), exit)
+}
+
+test "a tour that's been changed back counts as changed, and one that's stepped through doesn't" {
+  run_as_written()
+  hers: List<Event> = each([:steps], [:adds_vega, :removes_last], [:removes_last])
+  check_ending(hers + [each(Event.they_delete, :they_save, :they_restore)], each(Exit.all))
+}
+
 // A run that has found no tour in its file, and has added a stop for this star.
 fn run_with_stop(star: Size) -> State {
   var app = helpers.sample_app()
