@@ -22,6 +22,8 @@ None.
 11. Every count that she's offered, among the best skies or in a plan, is exactly what the panel
     shows when she goes there.
 12. A one-front plan that she accepts leaves the tour with no turns, and changes only its fronts.
+13. When she quits, a tour that she has changed is in its file or is printed, and nobody else's is
+    overwritten.
 
 ## Other rules
 - Comfort is judged apart from the four categories, so a reclined seat can have an object overhead
@@ -69,6 +71,8 @@ None.
   or an editor has changed since it was read, which is left as it is, even if it holds an earlier
   version of her own. The two tours aren't merged. A write that the disk failed may still have
   happened, so that tour counts as her own until the next good save.
+- A tour counts as changed for the rest of the run, even if she changes it back. Ctrl-C, a closed
+  terminal and a signal such as SIGTERM save it once more, as `q` does.
 - The best skies are an hour of real time apart, as `<` and `>` step, even where the clocks change.
   Going to one centers the object as `c` does, so the zoom stays as it is.
 - Darkness goes by the Sun's true center, with no refraction. Outside 1950 to 2050 the same formula

@@ -44,8 +44,14 @@ const time_for_turn = 2s
 
 // `tried` is the tour as it was loaded, or as it was at the last attempt to save it. `own_texts` is
 // what the file may hold if nobody else has changed it. A save that fails may still have happened,
-// so there can be several.
-data State { screen: Screen, tried: List<Stop>, own_texts: List<Text>, is_saved: Bool = true }
+// so there can be several. `has_changed` stays true even if she changes the tour back.
+data State {
+  screen: Screen,
+  tried: List<Stop>,
+  own_texts: List<Text>,
+  has_changed: Bool = false,
+  is_saved: Bool = true,
+}
 
 data ChangedElsewhere {}
 
@@ -91,7 +97,7 @@ fn tour_text(app: App) -> Text { tour_file.write(app.tour.stops, app.catalog.val
 
 fn save_tour(edit state: State, path: Path) {
   text = tour_text(state.screen.app)
-  (state.tried, state.is_saved) = (state.screen.app.tour.stops, false)
+  (state.tried, state.has_changed, state.is_saved) = (state.screen.app.tour.stops, true, false)
   io.update(path, wait: time_for_turn, found => {
     if found is some(bytes)
         and bytes != text.bytes
@@ -123,9 +129,8 @@ fn keep_tour(edit state: State, file: Path?) -> Bool {
     return true
   }
 
-  if not state.is_saved or state.screen.app.tour.stops != state.tried {
-    save_tour(edit state, path)
-  }
+  // Even after a good save, the file may have been deleted or replaced since.
+  if state.has_changed or state.screen.app.tour.stops != state.tried { save_tour(edit state, path) }
 
   if not state.is_saved { Console.print(tour_text(state.screen.app)) }
   state.is_saved

@@ -233,9 +233,7 @@ test "whatever someone else saves, and whenever, it stays, and her own stops are
   code = run_beside_writer(theirs, delay)
   expect io.read_text("show.json") == theirs
 
-  // Her last stop was saved before the latest of these changes, and can't be after the others.
-  is_printed = Stdout.out.contains(`"alf-Lyr"`) and Stdout.out.contains(`"Orion"`)
-  expect is_printed == (delay < 4s) and (code == 1) == (delay < 4s)
+  expect code == 1 and Stdout.out.contains(`"alf-Lyr"`) and Stdout.out.contains(`"Orion"`)
 }
 
 test "an earlier version of her tour that someone puts back isn't overwritten" {
