@@ -5,6 +5,8 @@ import system { FakeDisk, FakeEnv, FakeLog, FakeStdin, FakeStdout }
 import tasks
 import unix { FakeTerminal }
 import ./helpers { eight_stops, six_stops, stray_quote, touring, uneven_stops }
+import ./panel
+import ./search
 
 with Env = FakeEnv.new(),
   Fs, Disk = FakeDisk.new(),
@@ -88,6 +90,62 @@ test "two stray quotes don't lose a line of a constellation" {
   run_as_written()
   io.save("l.csv", "constellation,stars,note\nA,alf-Boo eps-Boo,\"\nB,alf-Ori bet-Ori\"\n")
   expect refusal(["--lines", "l.csv"]) == "sightline: l.csv: line 2: {stray_quote}"
+}
+
+// Saves a theater's two files, and returns the arguments that open them.
+fn save_theater(dome: Str, seats: Str = samples.seats) -> List<Text> {
+  io.save("d.json", dome)
+  io.save("s.csv", seats)
+  ["--dome", "d.json", "--seats", "s.csv", "--time", "2027-01-07 21:00Z"]
+}
+
+fn load_looking_at(name: Str, arguments: List<Text>) -> App {
+  Env.arguments = arguments
+  var app = load(cli.read<Options>("sightline")).screen.app
+  app.choose(search.find(app.catalog.value, name)[0])
+  app
+}
+
+fn sample_dome_with(obstruction: Str) -> Text {
+  samples.dome.replace(`"obstructions": [`, `"obstructions": [` + obstruction + ",")
+}
+
+const ball = `{"name": "ball", "x": X, "y": 0, "z": 0, "shape": {"type": "sphere", "radius": 1}}`
+
+test "an obstruction that's far outside the dome is refused, in the dome's file" {
+  run_as_written()
+  (dome, name) = each(
+    (
+      samples.dome.replace(`-3.6, "y": 4.4, "z": -1.6`, `-360, "y": 440, "z": -160`),
+      "speaker tower",
+    ),
+    (sample_dome_with(ball.replace("X", "16.1")), "ball"),
+  )
+  expect refusal(save_theater(dome))
+    == "sightline: d.json: the obstruction \"{name}\" is far outside the dome. Lengths are in meters."
+}
+
+test "one that comes within twice the radius loads, wherever its middle is" {
+  run_as_written()
+  beam = `
+    {"name": "beam", "x": 30, "y": 0, "z": -5,
+      "shape": {"type": "box", "width": 60, "depth": 1, "height": 1}}
+    `
+  dome = sample_dome_with(each(ball.replace("X", "15.9"), ball.replace("X", "16"), beam))
+  expect helpers.on_panel(load_looking_at("sirius", save_theater(dome))) == 36
+}
+
+test "so does one that's farther off, but nearer than a seat" {
+  run_as_written()
+  dome = `
+    {"radius": 3, "tilt": 0, "place": {"latitude": 90, "longitude": 0},
+      "neck": {"turn": 60, "up": 45, "down": 45},
+      "obstructions": [
+        {"name": "lamp", "x": 0, "y": 0, "z": -7, "shape": {"type": "sphere", "radius": 0.5}}]}
+    `
+  files = save_theater(dome, "seat,x,y,z\nA1,0,0,-8\n")
+  app = load_looking_at("polaris", files)
+  expect panel.verdict(app.sights()[0], app.theater.dome) == "blocked by lamp"
 }
 
 test "a missing file is reported" {
