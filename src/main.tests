@@ -1,10 +1,16 @@
 // These tests run the real main on a fake terminal. Time is simulated, so waiting takes no time.
+import json
+import random
 import sim
 import sockets { FakeSignals }
 import system { FakeDisk, FakeEnv, FakeLog, FakeStdin, FakeStdout }
 import tasks
 import unix { FakeTerminal }
-import ./helpers { eight_stops, six_stops, stray_quote, touring, uneven_stops }
+import ./geometry { Vector, vector }
+import ./helpers {
+  any_direction, between, eight_stops, six_stops, stray_quote, touring, uneven_stops,
+}
+import ./obstruction { Cuboid, Cylinder, Obstruction, Shape, Sphere }
 import ./panel
 import ./search
 
@@ -146,6 +152,79 @@ test "so does one that's farther off, but nearer than a seat" {
   files = save_theater(dome, "seat,x,y,z\nA1,0,0,-8\n")
   app = load_looking_at("polaris", files)
   expect panel.verdict(app.sights()[0], app.theater.dome) == "blocked by lamp"
+}
+
+// A dome with no obstructions, and three pairs of eyes, which may be far below its opening.
+fn any_room(edit rng: random.Rng) -> (Dome, List<Vector>) {
+  (radius, tilt) = (between(edit rng, 1.0, 20.0), between(edit rng, 0.0, 90.0))
+  dome = Dome { ..Dome.read(samples.dome), radius, tilt, obstructions: [] }
+  eyes = List.filled_by(3, _ => {
+    any_direction(edit rng) * (radius * 0.8) - dome.pole() * between(edit rng, 0.0, radius * 2.5)
+  })
+
+  (dome, eyes)
+}
+
+// A shape of any kind and size, placed so that this is its nearest point to the dome's center.
+fn obstruction_touching(edit rng: random.Rng, nearest: Vector) -> Obstruction {
+  half = Vector.zero().map(_ => between(edit rng, 0.1, 6.0).powi(2))
+
+  // Where the point has a 0, it's anywhere on a side of the shape, and not at an edge.
+  slide = between(edit rng, -1.0, 1.0)
+  outward = nearest.map(part => if part == 0.0 { slide } else { part / part.abs() })
+  level = vector(nearest.x, nearest.y, 0.0).normalize() else vector(slide, 0.0, 0.0)
+  (shape, to_middle): (Shape, Vector) = match rng.below(3) {
+    0 => (
+      :box(Cuboid { width: half.x * 2.0, depth: half.y * 2.0, height: half.z * 2.0 }),
+      vector(outward.x * half.x, outward.y * half.y, outward.z * half.z),
+    )
+    1 => (
+      :cylinder(Cylinder { radius: half.x, height: half.z * 2.0 }),
+      level * half.x + vector(0.0, 0.0, outward.z * half.z),
+    )
+    else => (:sphere(Sphere { radius: half.x }), nearest.normalize_or_zero() * half.x)
+  }
+
+  middle = nearest + to_middle
+  Obstruction { name: "thing", x: middle.x, y: middle.y, z: middle.z, shape }
+}
+
+fn does_load(dome: Dome, eyes: [Vector], thing: Obstruction) -> Bool {
+  var seats = "seat,x,y,z\n"
+  for i, eye in eyes { seats.add("{i},{eye.x},{eye.y},{eye.z}\n") }
+  Env.arguments = save_theater(json.encode(Dome { ..dome, obstructions: [thing] }), seats)
+  _ = load(cli.read<Options>("sightline")) catch Mistake(mistake) {
+    expect mistake.message.starts_with(`d.json: the obstruction "thing"`)
+    return false
+  }
+
+  true
+}
+
+test "any shape loads just if its nearest point is within twice the radius or a seat" (seed: u32) {
+  run_as_written()
+  var rng = random.new(seed)
+  (dome, eyes) = any_room(edit rng)
+  var limit = 2.0 * dome.radius
+  for eye in eyes { limit = max(limit, eye.length()) }
+
+  parts = any_direction(edit rng).map(part => if rng.below(3) == 0 { 0.0 } else { part })
+  toward = parts.normalize() else dome.pole()
+  for distance in [0.0, limit - 0.0001, limit, limit + 0.0001, limit * 100.0] {
+    thing = obstruction_touching(edit rng, toward * distance)
+    expect does_load(dome, eyes, thing) == (distance <= limit)
+  }
+}
+
+test "nothing that touches a seat's line of sight is refused" (seed: u32) {
+  run_as_written()
+  var rng = random.new(seed)
+  (dome, eyes) = any_room(edit rng)
+  for eye in eyes {
+    along = [0.0, rng.float(), 1.0][rng.below(3)]
+    touched = eye.mix(any_direction(edit rng) * dome.radius, along)
+    expect does_load(dome, eyes, obstruction_touching(edit rng, touched))
+  }
 }
 
 test "a missing file is reported" {
