@@ -24,6 +24,7 @@ None.
 12. A one-front plan that she accepts leaves the tour with no turns, and changes only its fronts.
 13. When she quits, a tour that she has changed is in its file or is printed, and nobody else's is
     overwritten.
+14. An obstruction that could block any seat's view is never refused for where it is.
 
 ## Other rules
 - Comfort is judged apart from the four categories, so a reclined seat can have an object overhead
@@ -45,6 +46,7 @@ None.
   the projector's own light.
 - A seat's eyes have to be inside the dome, or below its opening along its tilted axis, 10 cm clear
   of its edge.
+- An obstruction that's exactly at the limit of distance loads. Of several beyond it, the first is named.
 - Unknown columns are ignored in the stars and the lines. They're refused in the seats, as unknown
   fields are in the dome and the tour. A refused file or option exits with 2.
 - A line break in a quoted CSV cell is an LF or a CR. It's reported ahead of the mistakes in other

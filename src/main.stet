@@ -55,14 +55,15 @@ data State {
 
 data ChangedElsewhere {}
 
+fn mistake_in(file: cli.File?, mistake: Mistake) -> Mistake {
+  source = if file is some(given) { given.path().display() } else { "the sample" }
+  Mistake { message: "{source}: {mistake.message}" }
+}
+
 // Passes `parse` a file's text, or `sample` if there's no file, and says where any mistake is.
 fn read_with<T: Owned>(file: cli.File?, sample: Str, parse: fn(Str) -> T fails Mistake) -> T {
-  path = file?.path()
-  text = if path is some(given) { io.read_text(given) } else { "{sample}" }
-  parse(text) catch e {
-    source = if path is some(given) { given.display() } else { "the sample" }
-    fail Mistake { message: "{source}: {e.message}" }
-  }
+  text = if file is some(given) { io.read_text(given.path()) } else { "{sample}" }
+  parse(text) catch e { fail mistake_in(file, e) }
 }
 
 fn load(options: Options) -> State {
@@ -75,6 +76,7 @@ fn load(options: Options) -> State {
 
   dome = read_with(options.dome, samples.dome, text => Dome.read(text))
   theater = read_with(options.seats, samples.seats, text => Theater.read(dome, text))
+  theater.check_obstructions() catch e { fail mistake_in(options.dome, e) }
   clocks = zone.local(system.time_zone()) catch e { fail Mistake { message: "{e}" } }
   place = if options.place is some(text) { setting.read_place(text) } else { dome.place }
   tonight = setting.read_time(evening, clocks, Clock.now())

@@ -56,6 +56,21 @@ fn within_radius(start: Vector, travel: Vector, radius: F64) -> Span {
 
 fn flattened(v: Vector) -> Vector { vector(v.x, v.y, 0.0) }
 
+// How far a distance from a middle goes past the shape's own reach, if at all.
+fn beyond(distance: F64, reach: F64) -> F64 { max(distance.abs() - reach, 0.0) }
+
+// How far its nearest point is from the dome's center.
+pub fn Obstruction.distance(self) -> F64 {
+  match @shape {
+    :box(box) => beyond(@x, box.width / 2.0)
+      .hypot(beyond(@y, box.depth / 2.0))
+      .hypot(beyond(@z, box.height / 2.0))
+    :cylinder(cylinder) =>
+      beyond(@x.hypot(@y), cylinder.radius).hypot(beyond(@z, cylinder.height / 2.0))
+    :sphere(sphere) => beyond(vector(@x, @y, @z).length(), sphere.radius)
+  }
+}
+
 // Where the straight line between two points is inside this obstruction, grown by `margin` all
 // round.
 fn Obstruction.span(self, from: Vector, to: Vector, margin: F64) -> Span {

@@ -86,6 +86,21 @@ pub fn Theater.read(take dome: Dome, seat_list: Str) -> Theater {
   Theater { dome, seats }
 }
 
+// Rounding mustn't refuse an obstruction that's just at the limit. This is in meters.
+const rounding = 1e-9
+
+// Fails if an obstruction is so far off that its lengths must be in the wrong unit. No part of a
+// line of sight is farther from the center than its ends, so such a one can't block any.
+pub fn Theater.check_obstructions(self) {
+  var limit = 2.0 * @dome.radius
+  for seat in @seats { limit = max(limit, seat.eye.length()) }
+  if @dome.obstructions.first_where(thing => thing.distance() > limit + rounding) is some(stray) {
+    fail Mistake {
+      message: "the obstruction \"{stray.name}\" is far outside the dome. Lengths are in meters.",
+    }
+  }
+}
+
 // The direction from the dome's center to its top.
 pub fn Dome.pole(self) -> Vector { direction(0.0, 90.0 - @tilt) }
 
