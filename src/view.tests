@@ -5,6 +5,7 @@ import ./helpers {
 import ./samples
 import ./sightline { Sight }
 import ./theater { Dome, Neck }
+import ./tour_file
 
 const up = "\x1b[A"
 const escape = "\x1b"
@@ -332,6 +333,25 @@ test "Boötes isn't comfortable while Arcturus is down, though its rows differ i
   expect screen.matches.value == [:constellation(0)] and listed.contains("│Boötes ")
   expect counts_on(type_keys(edit screen, "\r")) == [92, 0, 0, 0]
   expect audience.total(screen.app.sights()).comfortable == 0
+}
+
+test "Canis Major is judged whole, though its rows differ in their spaces" {
+  second = each("Canis  Major", "Canis\tMajor", "Canis Major\u{200b}")
+  var catalog = sample_catalog()
+  catalog.read_lines(
+    "constellation,stars\nCanis Major,alf-CMa bet-CMa\n{second},alf-CMa del-CMa eps-CMa\n"
+  )
+  var screen = Screen(app_with(catalog))
+  listed = type_keys(edit screen, "/{each("canis major", "canis  major")}")
+  expect screen.matches.value == [:constellation(0)] and listed.contains("│Canis Major ")
+  shown = type_keys(edit screen, "\r")
+  expect counts_on(shown) == [73, 0, 0, 19] and total_on(shown) == 6
+
+  saved = tour_file.write(touring("Canis Major").tour.stops, sample_catalog())
+  for sky in [catalog, sample_catalog()] {
+    stops = tour_file.read(saved.replace("Canis Major", "Canis  Major"), sky)
+    expect stops.map(stop => stop.object.title(sky)) == ["Canis Major"]
+  }
 }
 
 // The lines inside the dialog that's open, with single spaces between their words.
