@@ -1,3 +1,5 @@
+import json
+import text_search
 import ./helpers { sample_app }
 import ./tour { Stop }
 import ./tour_file
@@ -60,6 +62,65 @@ test "however its rows spell a name, a search or a saved tour finds every line o
     expect found[0].title(sky) == rows.first_where(other => other.figure == row.figure)?.text
     saved = tour_file.write([stop], sky).replace(sky.constellations[0].name, row.text)
     expect tour_file.read(saved, sky).map(read => read.object) == found
+  }
+}
+
+table Blank | text: Str  | is_space: Bool {
+  space     | " "        | true
+  tab       | "\t"       | true
+  no_break  | "\u{a0}"   | true
+  no_width  | "\u{200b}" | false
+}
+
+// What's before, between and after the two words of a name.
+data Spacing { before: List<Blank>, between: List<Blank>, after: List<Blank> }
+
+fn Spacing.name(self) -> Text {
+  runs = [@before, @between, @after].map(run => run.map(blank => blank.text).join(""))
+  "{runs[0]}Ursa{runs[1]}Major{runs[2]}"
+}
+
+fn Spacing.is_two_words(self) -> Bool { @between.any(blank => blank.is_space) }
+
+test "however its rows space a name, a search or a saved tour finds every line of it" (
+  rows: List<Spacing>,
+) {
+  var sky = Catalog.read("id,ra,dec,mag\na,0,0,1\nb,1,0,1\n")
+  sky.read_lines("constellation,stars\n" + rows.map(row => "{row.name()},a b\n").join(""))
+  stop = Stop { object: :constellation(0), setting: sample_app().setting }
+  for row in rows {
+    alike = rows.filter(other => other.is_two_words() == row.is_two_words())
+    found = find(sky, row.name())
+    expect found is [:constellation(i)] and sky.constellations[i].lines.size == alike.size
+    expect found[0].title(sky) == alike[0].name().trim()
+    saved = tour_file.write([stop], sky)
+      .replace(json.encode(sky.constellations[0].name), json.encode(row.name()))
+    expect tour_file.read(saved, sky).map(read => read.object) == found
+  }
+}
+
+test "spacing has no say in the order of a search" (listed: Spacing, typed: Spacing) {
+  if not (listed.is_two_words() and typed.is_two_words()) { return }
+  var stars = "id,name,ra,dec,mag\n"
+  for i, name in ["Ursa Majoris", "Úrsa Major", listed.name(), typed.name()] {
+    stars.add("{i},{name},0,0,{i}\n")
+  }
+
+  expect find(Catalog.read(stars), typed.name()) == [:star(2), :star(3), :star(1), :star(0)]
+}
+
+test "what matches with its spacing as typed still matches" {
+  pieces = ["и", " ", "\t", "\u{a0}", "\u{200b}", "\u{306}"]
+  texts = List.filled_by(pieces.size.pow(3), code => {
+    [1, pieces.size, pieces.size.pow(2)].map(place => pieces[code / place % pieces.size]).join("")
+  })
+
+  for name in texts {
+    for typed in texts {
+      keys = [name, typed].map(text => text_search.fold(unicode.name_key(text)))
+      if keys[0] == keys[1] { expect name_key(name) == name_key(typed) }
+      if keys[0].contains(keys[1]) { expect name_key(name).contains(name_key(typed)) }
+    }
   }
 }
 

@@ -34,7 +34,8 @@ test "a mistake in the seats is reported" {
   expect problem_with(samples.dome, "A1,0,,0,0,0\n").contains("line 2")
 }
 
-test "seats whose names differ in an accent are two seats" {
+test "seats whose names differ in an accent or in their spaces are two seats" {
+  expect problem_with(samples.dome, "A 1,0,0,0,,\nA  1,1,0,0,,\n") == "none"
   expect problem_with(samples.dome, "A1,0,0,0,,\nÄ1,1,0,0,,\n") == "none"
 }
 
