@@ -15,8 +15,8 @@ None.
 7. A mistake in a file is reported. Every row of a file is loaded, or the file is refused, and stray
    quotes are no exception. No seat, star or obstruction is silently left out.
 8. Saving the tour never overwrites what someone else has saved.
-9. However a constellation's name is accented or capitalized, she finds all of it, and its verdicts
-   are about all of it.
+9. However a constellation's name is accented, capitalized or spaced, she finds all of it, and its
+   verdicts are about all of it.
 10. Accepting a plan for the tour, usual or one-front, never leaves any stop with fewer comfortable
     seats than it had.
 11. Every count that she's offered, among the best skies or in a plan, is exactly what the panel
@@ -58,7 +58,9 @@ None.
   Greek iota subscript, U+0345, isn't an accent: it counts as the letter ι, as it does in capitals.
 - Names that differ only in their accents are always one constellation, with no warning.
 - Stars' names come only from the column `name`. A list without it loads with no names or warning.
-- Seats' names are compared without their capitals, but their accents count.
+- Any of Unicode's spaces counts as a space in a name, and spacing has no say in a search's order. A
+  zero-width space inside a letter that's stored in parts, such as й or a Korean syllable, splits it.
+- Seats' names are compared without their capitals, but their accents and inner spaces count.
 - `--stars` without `--lines` has no constellations. `--dome` and `--seats` go together.
 - What's below the horizon is drawn in gray, except at the widest zoom and from a seat.
 - A chart under 30 rows tall has the stars and names of the next wider zoom. The closest has them all.

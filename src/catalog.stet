@@ -30,9 +30,30 @@ pub spec fn Constellation.is_whole(self, star_count: Int) -> Bool {
     }
 }
 
-// What the names of stars and constellations are compared by: it has no capitals and no accents.
-// `fold` alone would keep the spaces at the ends, and some rare capitals.
-pub fn name_key(name: Str) -> Text { text_search.fold(unicode.name_key(name)) }
+const visible_ascii = ascii_set_where(c => c is '!'..='~')
+
+// Whether it's only words in ASCII, with one space between each two.
+fn is_plainly_spaced(name: Str) -> Bool {
+  var is_in_word = false
+  for byte in name.bytes {
+    if not (visible_ascii.has(byte) or (is_in_word and byte == ' ')) { return false }
+    is_in_word = byte != ' '
+  }
+
+  is_in_word
+}
+
+// A name's words with one space between each two. A zero-width space counts as nothing.
+pub fn evenly_spaced(take name: Text) -> Text {
+  // A search goes through every name at each key, and nearly all of them are fine as they are.
+  if is_plainly_spaced(name) { return name }
+  unicode.words(name.replace("\u{200b}", "")).join(" ")
+}
+
+// What the names of stars and constellations are compared by: it has no capitals, no accents and no
+// extra spaces. `fold` alone would keep some rare capitals. The spacing comes last, since dropping
+// a mark can bring two spaces together.
+pub fn name_key(name: Str) -> Text { evenly_spaced(text_search.fold(unicode.name_key(name))) }
 
 type Hours = F64 where 0.0 <= it <= 24.0, "must be in hours, from 0 to 24"
 type Magnitude = F64 where it.is_finite(), "must be a number"

@@ -1,6 +1,6 @@
 // The objects that can be searched for, and finding them by name.
 import unicode
-import ./catalog { Catalog, name_key }
+import ./catalog { Catalog, evenly_spaced, name_key }
 import ./geometry { Arc, Vector }
 
 // A position in one of the catalog's two lists.
@@ -72,12 +72,14 @@ pub fn Object.arcs(self, catalog: Catalog) -> List<Arc> {
   arcs
 }
 
+fn accented_key(name: Str) -> Text { evenly_spaced(unicode.name_key(name)) }
+
 // How well a name matches, where 0 is best, or none if it doesn't. `wanted` is the key of `typed`.
 fn rank(name: Str, typed: Str, wanted: Str) -> Int? {
   if name.is_empty() { return none }
   key = name_key(name)
   if key == wanted {
-    return if unicode.name_key(name) == unicode.name_key(typed) { 0 } else { 1 }
+    return if accented_key(name) == accented_key(typed) { 0 } else { 1 }
   }
 
   if key.starts_with(wanted) { return 2 }
