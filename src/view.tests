@@ -295,6 +295,36 @@ test "stops are added, moved and removed" {
   expect stops_after("{three_stops}oxxxx").is_empty()
 }
 
+const five_stops = "/orion\rm/sirius\rm/taurus\rm/gemini\rm/polaris\rm"
+
+fn chosen_on(screen: Screen) -> Text? { screen.app.object?.title(screen.app.catalog.value) }
+
+test "editing the tour keeps her place in it, and leaves the chart as it is" {
+  (keys, progress, next, back) = each(
+    ("{down}{down}x", "3/4", "Gemini", "Sirius"),
+    ("{up}{up}x", "2/4", "Gemini", "Sirius"),
+    ("[", "2/5", "Sirius", "Orion"),
+    ("{down}[", "4/5", "Polaris", "Gemini"),
+    ("x", "(4)", "Gemini", "Sirius"),
+  )
+  var screen = Screen(sample_app())
+  before = type_keys(edit screen, "{five_stops}bb")
+  expect before.contains("o tour 3/5")
+  expect type_keys(edit screen, "o{keys}{escape}") == before.replace("3/5", progress)
+  (key, wanted) = each(("n", next), ("b", back))
+  _ = type_keys(edit screen, key)
+  expect chosen_on(screen) == wanted
+}
+
+test "from a gap at either end of the tour, there's only one way to go" {
+  (to_end, outward, inward, wanted) = each(("", "n", "b", "Gemini"), ("bbbb", "b", "n", "Sirius"))
+  var screen = Screen(sample_app())
+  shown = type_keys(edit screen, "{five_stops}{to_end}ox{escape}")
+  expect type_keys(edit screen, outward) == shown
+  _ = type_keys(edit screen, inward)
+  expect chosen_on(screen) == wanted
+}
+
 test "a stop brings back its own sky" {
   expect status_after("{three_stops}bbb") == status_after("/orion\r")
   expect status_after("{three_stops}bbn") == status_after("/vega\r>>]")
