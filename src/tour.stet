@@ -18,6 +18,10 @@ pub type Tour { pub readonly stops: List<Stop> = [], pub readonly current: Size?
 
 pub fn Tour.new(take stops: List<Stop> = []) -> Tour { Tour { stops } }
 
+spec fn Tour.current_stop(self) -> Stop? {
+  if @current is some(at) { @stops[at] } else { none }
+}
+
 // Adds a stop at the end. Pressing the key twice doesn't add it twice.
 pub fn Tour.add(edit self, stop: Stop) {
   if @stops.last() != stop { @stops.push(stop) }
@@ -27,12 +31,16 @@ pub fn Tour.add(edit self, stop: Stop) {
 pub fn Tour.remove(edit self, at: Size) {
   require at < @stops.size
 
+  claim if at != (old self).current { identical(@current_stop(), (old self).current_stop()) }
+
   _ = @stops.remove(at)
   @current = none
 }
 
 pub fn Tour.swap(edit self, a: Size, b: Size) {
   require a < @stops.size, b < @stops.size
+
+  claim identical(@current_stop(), (old self).current_stop())
 
   @stops.swap(a, b)
   @current = none

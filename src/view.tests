@@ -325,6 +325,63 @@ test "from a gap at either end of the tour, there's only one way to go" {
   expect chosen_on(screen) == wanted
 }
 
+type TourMove = next | back | go_to(u8) | remove(u8) | earlier(u8) | later(u8)
+
+// A plain tour keeps her place in the list itself, as a mark on a row or as a row with no stop.
+data PlainRow { stop: Stop?, is_place: Bool }
+
+test "whatever she does to the tour, her place is where a mark in its list would be" (
+  moves: List<TourMove>,
+) {
+  // Two of the stops are the same, and only their positions tell them apart.
+  var screen = Screen(touring("Sirius, Vega, Sirius, Rigel, Polaris"))
+  var rows = screen.app.tour.stops.map(stop => PlainRow { stop, is_place: false })
+  var chosen: Object? = none
+  for move in moves.first_items(12) {
+    listed = List.filled_by(rows.size, i => i).filter(i => rows[i].stop is not none)
+    if listed.is_empty() { break }
+    place = rows.find_where(row => row.is_place)
+    pick = match move {
+      :next | :back => 0
+      :go_to(n) | :remove(n) | :earlier(n) | :later(n) => n % listed.size
+    }
+
+    (row, select) = (listed[pick], "o\x1b[H{down.repeat(pick)}")
+    (keys, visited): (Text, Int?) = match move {
+      :next => ("n", if place is some(at) { listed.first_where(i => i > at) } else { row })
+      :back => ("b", if place is some(at) { listed.last_where(i => i < at) } else { row })
+      :go_to(_) => ("{select}\r", row)
+      :remove(_) => {
+        rows[row].stop = none
+        ("{select}x{escape}", none)
+      }
+      :earlier(_) => {
+        rows.swap(row, listed.get(pick - 1) else row)
+        ("{select}[{escape}", none)
+      }
+      :later(_) => {
+        rows.swap(row, listed.get(pick + 1) else row)
+        ("{select}]{escape}", none)
+      }
+    }
+
+    if visited is some(at) {
+      for i, edit other in rows { other.is_place = i == at }
+      chosen = rows[at].stop?.object
+    }
+
+    left = rows.filter(other => other.stop is not none)
+    progress = match left.find_where(other => other.is_place) {
+      some(at) => "{at + 1}/{left.size}"
+      none => "({left.size})"
+    }
+
+    expect type_keys(edit screen, keys, (80, 24)).ends_with("o tour {progress}")
+    expect screen.app.object == chosen
+    expect screen.app.tour.stops == rows.filter_map(other => other.stop)
+  }
+}
+
 test "a stop brings back its own sky" {
   expect status_after("{three_stops}bbb") == status_after("/orion\r")
   expect status_after("{three_stops}bbn") == status_after("/vega\r>>]")
