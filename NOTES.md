@@ -25,6 +25,7 @@ None.
 13. When she quits, a tour that she has changed is in its file or is printed, and nobody else's is
     overwritten.
 14. An obstruction that could block any seat's view is never refused for where it is.
+15. Removing or moving another stop never changes which stop is current.
 
 ## Other rules
 - Comfort is judged apart from the four categories, so a reclined seat can have an object overhead
@@ -77,6 +78,10 @@ None.
   happened, so that tour counts as her own until the next good save.
 - A tour counts as changed for the rest of the run, even if she changes it back. Ctrl-C, a closed
   terminal and a signal such as SIGTERM save it once more, as `q` does.
+- The gap that the current stop leaves stays between the same stops when others are removed. A move
+  leaves as many stops before it as there were, so two that change places across it change sides.
+- Until she has added or visited a stop, `n` and `b` both go to the first. With no current stop, as
+  in a gap, the tour's list opens on its first row.
 - The best skies are an hour of real time apart, as `<` and `>` step, even where the clocks change.
   Going to one centers the object as `c` does, so the zoom stays as it is.
 - Darkness goes by the Sun's true center, with no refraction. Outside 1950 to 2050 the same formula

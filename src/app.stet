@@ -259,6 +259,3 @@ pub fn App.visit_stop(edit self, at: Int) {
   @setting = stop.setting
   @choose(stop.object)
 }
-
-// Goes to the next stop or the one before, or to the first if none is current.
-pub fn App.step_tour(edit self, by: Int) { @visit_stop(@tour.current.map(at => at + by) else 0) }

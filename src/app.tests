@@ -145,7 +145,7 @@ fn check_against_plain(seed: u32) -> List<(Category, Trouble?)> {
     }
 
     app.tour = Tour([stop])
-    app.step_tour(1)
+    app.visit_stop(app.tour.next())
     shown = app.in_sky(app.object_center() else panic("the stop's object is chosen"))
     expect angle_between(
       direction(shown.bearing, shown.elevation),

@@ -231,7 +231,7 @@ fn Screen.list_skies(edit self) {
 fn Screen.open_tour(edit self) {
   @open(:tour)
   @stop_rows = @app.tour.stops.map(stop => stop_row(@app, stop))
-  @selected = @app.tour.current else 0
+  @selected = @app.tour.current() else 0
 }
 
 fn stop_title(app: App, stop: Stop) -> Text {

@@ -57,7 +57,7 @@ test "accepting a plan gives the counts offered, loses no seat and changes only 
   plan = make(app)
   var planned = copy app
   accept(edit planned, plan)
-  expect planned.tour.stops.size == 4 and planned.tour.current == app.tour.current
+  expect planned.tour.stops.size == 4 and planned.tour.current() == app.tour.current()
   expect make(planned).all(stop => stop.after == stop.before)
   for i, stop in plan {
     app.visit_stop(i)

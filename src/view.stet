@@ -83,7 +83,7 @@ fn Screen.status_line(self) {
 fn Screen.hint_line(self) {
   if not @warning.is_empty() { return ui.label(@warning, style: palette.style(:warning)) }
   stops = @app.tour.stops.size
-  progress = if @app.tour.current is some(at) { "{at + 1}/{stops}" } else { "({stops})" }
+  progress = if @app.tour.current() is some(at) { "{at + 1}/{stops}" } else { "({stops})" }
   ui.label("{hints}  o tour {progress}", style: palette.style(:muted))
 }
 
@@ -125,7 +125,7 @@ fn Screen.setting_keys(edit self) {
 
 fn Screen.tour_keys(edit self) {
   if is_typed('m') { @app.add_stop() }
-  if is_typed('n') { @app.step_tour(1) }
-  if is_typed('b') { @app.step_tour(-1) }
+  if is_typed('n') { @app.visit_stop(@app.tour.next()) }
+  if is_typed('b') { @app.visit_stop(@app.tour.previous()) }
   if is_typed('o') { @open_tour() }
 }
