@@ -4,7 +4,7 @@ import ./helpers {
 }
 import ./samples
 import ./sightline { Sight }
-import ./theater { Dome, Neck }
+import ./theater { Dome, Neck, Theater }
 import ./tour_file
 
 const up = "\x1b[A"
@@ -271,6 +271,23 @@ test "from a seat, an obstruction hides the stars behind it" {
   blocked = screen_after("/orion\rgF8\rv")
   expect blocked.contains("from F8") and blocked.contains("░") and not blocked.contains("Saiph")
   expect screen_after("/orion\rvv") == screen_after("/orion\r")
+}
+
+// The compass point that's highest on the chart, after these keys, from a level dome's one seat.
+fn top_from_seat(facing: Int, recline: Int, keys: Str) -> Text? {
+  sample = sample_app()
+  dome = Dome { ..sample.theater.dome, radius: 3.0, tilt: 0.0, obstructions: [] }
+  theater = Theater.read(dome, "seat,x,y,z,facing,recline\nA1,0,0,0,{facing},{recline}\n")
+  var screen = Screen(App(sample.catalog.value, theater, sample.clocks.value, sample.setting))
+  shown = type_keys(edit screen, "p40N,0E\r{keys}").lines()[1..].join(" ")
+  letters = shown.chars.map(char => if unicode.is_letter(char) { "{char}" } else { " " }).join("")
+  "{try letters.words().first_where(word => word is "N" | "E" | "S" | "W")}"
+}
+
+test "from a seat that lies flat, what's behind her head is at the top" {
+  (facing, top) = each((0, "N"), (90, "E"), (180, "S"), (-90, "W"))
+  expect top_from_seat(facing, 90, each("v-", "v-u")) == top
+  expect top_from_seat(facing, 30, "v-{up.repeat(6)}u") == top
 }
 
 test "a constellation isn't comfortable with a tower across one of its lines" {
