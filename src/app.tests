@@ -251,3 +251,81 @@ test "that goes for each shape and each neck angle, where only a line has the tr
   expect seen
     == Set.of<Trouble>([:blocked(0), :blocked(1), :blocked(2), :too_far_round, :too_high, :too_low])
 }
+
+// The ways that the view from a seat is set upright, with how far above level it then looks.
+table Look     | elevation: F64 {
+  lie_down     | 90.0
+  change_seats | 90.0
+  pan_up       | 90.0
+  pan_down     | -90.0
+  search       | 90.0
+  follow_in    | 90.0
+}
+
+// Seat 0 lies flat and faces the front, and seats 1 and 2 face this way, flat and upright.
+fn app_facing(facing: F64, tilt: F64, eye: Vector) -> App {
+  sample = sample_app()
+  dome = Dome { ..sample.theater.dome, tilt }
+  var seats = "seat,x,y,z,facing,recline\n"
+  for i, angles in ["0,90", "{facing},90", "{facing},0"] {
+    seats.add("{i},{eye.x},{eye.y},{eye.z},{angles}\n")
+  }
+
+  above = dome.point_along(eye, z_axis) else panic("the dome is over the seats")
+  star = listed_at(app_with(sample.catalog.value, dome), above)
+  catalog = Catalog.read("id,ra,dec,mag\na,{star},1\n")
+  App(catalog, Theater.read(dome, seats), Zone.new_utc(), sample.setting)
+}
+
+test "upright from a seat is as if she'd faced its way and tipped her head" (
+  seed: u32,
+  look: Look,
+) {
+  var rng = random.new(seed)
+  facing = between(edit rng, -360.0, 360.0)
+  var app = app_facing(facing, between(edit rng, 0.0, 20.0), any_direction(edit rng) * 2.0)
+  match look {
+    :lie_down => {
+      app.choose_seat(1)
+      app.toggle_seat_view()
+    }
+    :change_seats => {
+      app.toggle_seat_view()
+      app.choose_seat(1)
+    }
+    :pan_up | :pan_down => {
+      app.choose_seat(2)
+      app.toggle_seat_view()
+      for _ in 0..9 {
+        app.pan(if look == :pan_up { :up } else { :down })
+      }
+
+      app.turn_upright()
+    }
+    :search => {
+      app.choose_seat(2)
+      app.toggle_seat_view()
+      app.choose(:star(0))
+    }
+    :follow_in => {
+      app.choose(:star(0))
+      app.choose_seat(2)
+      app.toggle_seat_view()
+    }
+  }
+
+  expect angle_between(app.camera.forward, direction(facing, look.elevation)) < 1e-6
+  expect angle_between(app.camera.up, direction(facing, look.elevation + 90.0)) < 1e-6
+}
+
+test "out of a seat, the way that it faces makes no difference" {
+  var app = app_facing(each(90.0, 180.0, -45.0), 0.0, Vector.zero())
+  whole_dome = app.camera
+  app.choose_seat(1)
+  app.toggle_seat_view()
+  if each(false, true) { app.choose(:star(0)) }
+  if each(false, true) { app.toggle_seat_view() } else { app.show_whole_dome() }
+  expect angle_between(app.camera.up, whole_dome.up) < 1e-6
+  app.turn_upright()
+  expect angle_between(app.camera.up, whole_dome.up) < 1e-6
+}
