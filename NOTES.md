@@ -68,6 +68,8 @@ None.
 - Two stars in one cell show as the brighter, and the chosen object's mark covers either. A name with
   no room is left out, and no name covers more than three cells of a line.
 - Panning over the top carries straight on, so the far side is upside down until `u` is pressed.
+- Looking straight up or down from a seat, upright is as if she'd faced the way that the seat faces
+  and tipped her head. Out of a seat, it's as if she'd faced the front.
 - A search zooms in to 90° if the field is wider. The object stays centered as the sky moves, until
   the next pan.
 - Where seats share a cell of the plan, it shows the one that's worst off, and the plan says so.

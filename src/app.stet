@@ -61,6 +61,12 @@ fn App.vertical(self) -> Vector {
   if @is_seated { z_axis } else { @theater.dome.pole() }
 }
 
+// Points the camera along a line of sight, upright.
+fn App.look_along(edit self, line: Vector) {
+  facing = if @is_seated { @theater.seats[@seat].facing } else { 0.0 }
+  @camera = Camera.toward(line, @vertical(), facing)
+}
+
 pub fn App.pan(edit self, way: Way) {
   @camera = @camera.panned(way, min(@zoom.field / 12.0, max_pan_step), @vertical())
   @is_following = false
@@ -69,7 +75,7 @@ pub fn App.pan(edit self, way: Way) {
 pub fn App.zoom_in(edit self) { @zoom = @zoom.closer() }
 pub fn App.zoom_out(edit self) { @zoom = @zoom.wider() }
 
-pub fn App.turn_upright(edit self) { @camera = Camera.toward(@camera.forward, @vertical()) }
+pub fn App.turn_upright(edit self) { @look_along(@camera.forward) }
 
 pub fn App.show_whole_dome(edit self) {
   @camera = Camera.toward(@theater.dome.pole(), @theater.dome.pole())
@@ -85,7 +91,7 @@ pub fn App.choose(edit self, object: Object) {
 
 pub fn App.center_object(edit self) {
   point = @object_center() else return
-  @camera = Camera.toward(sightline.line_of_sight(@theater.dome, @eye(), point), @vertical())
+  @look_along(sightline.line_of_sight(@theater.dome, @eye(), point))
   @is_following = true
 }
 
@@ -193,7 +199,7 @@ fn App.sit(edit self) {
   @is_seated = true
   if @is_following { return @center_object() }
   seat = @theater.seats[@seat]
-  @camera = Camera.toward(direction(seat.facing, seat.recline), z_axis)
+  @look_along(direction(seat.facing, seat.recline))
 }
 
 pub fn App.toggle_seat_view(edit self) {

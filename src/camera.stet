@@ -37,12 +37,12 @@ pub type Camera { pub readonly forward: Vector, pub readonly up: Vector }
 const max_spin = 25.0
 
 // An upright camera that looks along `line`. If that's straight up or down, upright is as it would
-// be after facing the front of the room and tipping the head.
-pub fn Camera.toward(line: Vector, vertical: Vector) -> Camera {
+// be after turning `facing` degrees clockwise from the front of the room and tipping the head.
+pub fn Camera.toward(line: Vector, vertical: Vector, facing: F64 = 0.0) -> Camera {
   forward = unit(line)
-  right = forward.cross(vertical)
-  up = if right.length() > 1e-9 { right.cross(forward) } else { x_axis.cross(forward) }
-  Camera { forward, up: unit(up) }
+  level = forward.cross(vertical)
+  right = if level.length() > 1e-9 { level } else { rotate(x_axis, vertical, -facing) }
+  Camera { forward, up: unit(right.cross(forward)) }
 }
 
 fn unit(v: Vector) -> Vector { v.normalize() else panic("a camera's axes have a length") }
