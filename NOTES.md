@@ -47,7 +47,8 @@ None.
   the projector's own light.
 - A seat's eyes have to be inside the dome, or below its opening along its tilted axis, 10 cm clear
   of its edge.
-- An obstruction that's exactly at the limit of distance loads. Of several beyond it, the first is named.
+- An obstruction that's exactly at the limit of distance loads. Of several beyond it, the first is
+  named. Any length over 10,000 is refused before that, and is named by its place in the file.
 - Unknown columns are ignored in the stars and the lines. They're refused in the seats, as unknown
   fields are in the dome and the tour. A refused file or option exits with 2.
 - A line break in a quoted CSV cell is an LF or a CR. It's reported ahead of the mistakes in other
@@ -79,7 +80,8 @@ None.
   version of her own. The two tours aren't merged. A write that the disk failed may still have
   happened, so that tour counts as her own until the next good save.
 - A tour counts as changed for the rest of the run, even if she changes it back. Ctrl-C, a closed
-  terminal and a signal such as SIGTERM save it once more, as `q` does.
+  terminal and a signal such as SIGTERM save it once more, as `q` does. After a signal, the program
+  exits by that signal. Without `--tour`, a tour that has no stops isn't printed.
 - The gap that the current stop leaves stays between the same stops when others are removed. A move
   leaves as many stops before it as there were, so two that change places across it change sides.
 - Until she has added or visited a stop, `n` and `b` both go to the first. With no current stop, as

@@ -96,3 +96,7 @@ These follow on from the eight above, which are still open.
     constellation of the Chinese mansions Wěi, in Scorpius, and Wèi, in Aries, with no warning.
 14. **Do very detailed figures matter?** With an outline of 2,000 points chosen, 436 seats and 30
     obstructions, every key takes nearly half a second, even a pan. Thirty pans took 14 s, and `f` 16 s.
+
+## 2027-01-07, the owner's answers
+The second review's first bug, and questions 6, 9, 10 and 12, have been mended. Its second bug and the
+other questions stay as built.
