@@ -1,8 +1,5 @@
 # Notes
 
-## Open questions about the spec
-None.
-
 ## Rules that must always hold
 1. An object is called comfortable for a seat only when nothing is in the way and it's within the
    neck angles.
@@ -14,35 +11,33 @@ None.
    as the brighter. Fainter stars and names come in as it goes on.
 7. A mistake in a file is reported. Every row of a file is loaded, or the file is refused, and stray
    quotes are no exception. No seat, star or obstruction is silently left out.
-8. Saving the tour never overwrites what someone else has saved.
+8. When she quits, a tour that she has changed is in its file or is printed. No save, then or
+   earlier, overwrites what someone else has saved.
 9. However a constellation's name is accented, capitalized or spaced, she finds all of it, and its
    verdicts are about all of it.
 10. Accepting a plan for the tour, usual or one-front, never leaves any stop with fewer comfortable
-    seats than it had.
+    seats than it had, however many the other stops would gain.
 11. Every count that she's offered, among the best skies or in a plan, is exactly what the panel
     shows when she goes there.
 12. A one-front plan that she accepts leaves the tour with no turns, and changes only its fronts.
-13. When she quits, a tour that she has changed is in its file or is printed, and nobody else's is
-    overwritten.
-14. An obstruction that could block any seat's view is never refused for where it is.
-15. Removing or moving another stop never changes which stop is current.
+13. An obstruction that could block any seat's view is never refused for where it is.
+14. Removing or moving another stop never changes which stop is current.
 
 ## Other rules
 - Comfort is judged apart from the four categories, so a reclined seat can have an object overhead
   and comfortable.
 - The horizon runs along the dome's rim, and the zenith is the top of the dome.
 - Overhead begins at 60° above level, and behind beyond 90° round from where the seat faces.
-- A constellation is comfortable only as a whole: all of its stars and lines, and its middle. It's
-  hidden when all of its stars are, even where a stretch of line shows between them.
+- A constellation's category is that of the visible star nearest to its middle. With no visible star
+  it's hidden, even where a stretch of line shows.
+- A constellation's lines are checked against the neck angles to 0.01°, and one that's seen within a
+  millimeter or two of an obstruction may count as blocked.
 - Times are on the computer's clocks, whichever place is chosen, unless one is typed with a date and
   an offset from -12:00 to +14:00, as in `2027-01-07 21:30+11:00`. A time that the clocks repeat means
   the first. Years run from 1 to 9998.
 - What's left out of `--time` is today's date, or 21:00. After `t`, it stays as it was.
 - A place is typed in decimal degrees. Degrees and minutes are refused.
 - Precession is allowed for. Refraction and the stars' own motions aren't.
-- A constellation's category is that of the visible star nearest to its middle. Its lines are checked
-  against the neck angles to 0.01°, and one that's seen within a millimeter or two of an obstruction
-  may count as blocked.
 - Only the listed obstructions block a view. Other people's heads don't, and nor does anything block
   the projector's own light.
 - A seat's eyes have to be inside the dome, or below its opening along its tilted axis, 10 cm clear
@@ -55,28 +50,23 @@ None.
   rows, at the line where its row begins, and so is a quote that's never closed.
 - A search lists matches of the whole name, first those whose accents are as typed, then names that
   begin with the text, then the rest. Among equals, constellations come first, then brighter stars.
-- The accents that are ignored are Unicode's usual ones, U+0300 to U+036F, and the optional vowel
-  marks of Arabic and Hebrew. Rarer marks, and the vowel signs of Hindi or Thai, have to match. The
-  Greek iota subscript, U+0345, isn't an accent: it counts as the letter ι, as it does in capitals.
-- Names that differ only in their accents are always one constellation, with no warning.
-- Stars' names come only from the column `name`. A list without it loads with no names or warning.
 - Any of Unicode's spaces counts as a space in a name, and spacing has no say in a search's order. A
   zero-width space inside a letter that's stored in parts, such as й or a Korean syllable, splits it.
 - Seats' names are compared without their capitals, but their accents and inner spaces count.
 - `--stars` without `--lines` has no constellations. `--dome` and `--seats` go together.
 - What's below the horizon is drawn in gray, except at the widest zoom and from a seat.
 - A chart under 30 rows tall has the stars and names of the next wider zoom. The closest has them all.
-- Two stars in one cell show as the brighter, and the chosen object's mark covers either. A name with
-  no room is left out, and no name covers more than three cells of a line.
+- The chosen object's mark covers any star in its cell. A name with no room is left out, and no name
+  covers more than three cells of a line.
 - Panning over the top carries straight on, so the far side is upside down until `u` is pressed.
 - Looking straight up or down from a seat, upright is as if she'd faced the way that the seat faces
   and tipped her head. Out of a seat, it's as if she'd faced the front.
 - A search zooms in to 90° if the field is wider. The object stays centered as the sky moves, until
   the next pan.
 - Where seats share a cell of the plan, it shows the one that's worst off, and the plan says so.
-- Each stop of a tour keeps its own place, time and front. If the tour can't be saved, the screen
-  says so, and it's printed at the end with exit code 1. That includes a file that another run
-  or an editor has changed since it was read, which is left as it is, even if it holds an earlier
+- If the tour can't be saved, for any reason, the screen says so until a save succeeds. It's tried
+  again at the next change and at the end, and if that fails too, it's printed with exit code 1.
+- A tour's file that another run or an editor has changed is theirs, even if it holds an earlier
   version of her own. The two tours aren't merged. A write that the disk failed may still have
   happened, so that tour counts as her own until the next good save.
 - A tour counts as changed for the rest of the run, even if she changes it back. Ctrl-C, a closed
@@ -96,8 +86,6 @@ None.
   it was written.
 - Esc in a plan goes back to the tour's list. After Esc or Enter, that list's cursor and the
   current stop are where they were. Enter on a plan that changes nothing saves nothing.
-- A one-front plan never costs a stop a comfortable seat. A front that would is passed over, even if
-  its sum is the highest, and if all 24 would, no one front will do.
 - A one-front plan marks a stop "no front helps" only if it has no comfortable seat at any of the 24
   shared fronts, nor at any of the 24 that the usual plan tries from its own.
-- Switching plans keeps the cursor on its stop. With no stops, `1` does nothing.
+- With no stops, `1` does nothing.
