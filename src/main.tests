@@ -31,6 +31,13 @@ test "q quits, and the terminal is put back" {
   expect Stdout.out.contains("quit")
 }
 
+test "a q that closes the help doesn't quit" {
+  run_as_written()
+  Stdin.after(1s, "?q")
+  Stdin.after(2s, "\x03")
+  expect main() == 130
+}
+
 test "Ctrl-C isn't a success" {
   run_as_written()
   Stdin.after(1s, "\x03")
@@ -300,6 +307,12 @@ test "with no file, the tour is printed at the end" {
   expect main() == 0 and Stdout.out.contains(`"star": "alf-Lyr"`)
 }
 
+test "with no file, a tour that has no stops left isn't printed" {
+  run_as_written()
+  Stdin.after(1s, "/orion\rmox\x1bq")
+  expect main() == 0 and not Stdout.out.contains(`"stops"`)
+}
+
 test "a tour that can't be saved is warned of, and printed" {
   run_as_written()
   Env.arguments = ["--tour", "nowhere/show.json"]
@@ -307,6 +320,37 @@ test "a tour that can't be saved is warned of, and printed" {
   Stdin.after(2s, "q")
   expect main() == 1 and Stdout.out.contains("isn't saved")
   expect Stdout.out.contains(`"star": "alf-Lyr"`)
+}
+
+// The last line of the screen, as a terminal would show it now.
+fn bottom_line() -> Text {
+  var pane = tui.Pane.new(80, 24, 0)
+  _ = pane.push(Stdout.out)
+  pane.frame(0).text().lines()[23]
+}
+
+test "a save that failed is tried again at the next change, and not at the next key" {
+  run_as_written()
+  Env.arguments = ["--tour", "later/show.json", "--time", "2027-01-07 21:00Z"]
+  Stdin.after(1s, "/orion\rm")
+  Stdin.after(3s, "+")
+  Stdin.after(5s, "/sirius\rm")
+  Stdin.after(7s, "q")
+  (code, _) = tasks.all(
+    () => main(),
+    () => {
+      _ = tasks.sleep(2s)
+      expect bottom_line().starts_with("The tour isn't saved")
+      io.make_folders("later")
+      _ = tasks.sleep(2s)
+      expect bottom_line().starts_with("The tour isn't saved") and not io.exists("later/show.json")
+      _ = tasks.sleep(2s)
+      expect io.read_text("later/show.json") == tour_text(touring("Orion, Sirius"))
+      expect bottom_line().starts_with("? help") and bottom_line().ends_with("2/2")
+    },
+  )
+
+  expect code == 0 and not Stdout.out.contains(`"stops"`)
 }
 
 test "a file that isn't a tour is refused, and left alone" {
@@ -357,6 +401,14 @@ test "a tour that another run has saved isn't overwritten" {
   expect io.read_text("show.json") == tour_of_one_star()
   expect code == 1 and Stdout.out.contains("isn't saved")
   expect Stdout.out.contains(`"star": "alf-Lyr"`)
+}
+
+test "a tour with no stops, saved where she found no file, isn't taken for someone else's" {
+  run_as_written()
+  Stdin.after(2s, "/vega\rm")
+  Stdin.after(3s, "q")
+  code = run_beside_writer(tour_text(helpers.sample_app()), 1s)
+  expect code == 0 and io.read_text("show.json").contains("alf-Lyr")
 }
 
 test "whatever someone else saves, and whenever, it stays, and her own stops aren't lost" {

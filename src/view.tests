@@ -59,11 +59,21 @@ test "a mistake is explained, and Esc leaves everything as it was" {
   expect screen_after("pq+0\r{escape}") == screen_after("")
 }
 
+test "what was typed and refused in one box doesn't carry over to the next" {
+  refused = "p95 0\r{escape}"
+  expect dialog_after("{refused}t") == ["2027-01-07 21:30, or either part"]
+  expect status_after("{refused}t22:00\r").starts_with("2027-01-07 22:00 UTC  51.48°N 0.00°E")
+}
+
 test "time stops at the end of the calendar" {
   expect status_after("t9998-12-31 23:30\r>").starts_with("9998-12-31 23:30")
 }
 
 test "? lists the keys" { expect screen_after("?").contains("turn the sky") }
+
+test "?, q and Enter each close the help, and leave the screen as it was" {
+  expect screen_after("?{each("?", "q", "\r")}", (80, 24)) == screen_after("", (80, 24))
+}
 
 test "the help explains both uses of f" {
   help = dialog_after("?")
@@ -247,6 +257,15 @@ test "a word narrows the list to just the seats that it's true of" {
   }
 }
 
+test "the panel says how far the head has to move" {
+  (name, seat, wanted) = each(
+    ("sirius", "A1", "head 48.7° left, 12.7° up"),
+    ("sirius", "C8", "head 45.2° left, 7.3° down"),
+    ("andromeda galaxy", "C8", "head 50.6° right, 53.3° up"),
+  )
+  expect screen_after("/{name}\rg{seat}\r", (80, 24)).contains(wanted)
+}
+
 test "a star that's down is hidden from every seat" {
   screen = screen_after("/antares\r")
   expect counts_on(screen) == [0, 0, 0, 92] and screen.contains("below the horizon")
@@ -258,6 +277,15 @@ test "seats are chosen on the plan, or by name" {
   expect screen_after("ge1\r").contains("Seat E1")
   expect screen_after("ddg\r").contains("Seat A3")
   expect screen_after("gz9\r").contains("No seat matches.")
+}
+
+test "the seat whose whole name is typed is selected, though another is listed first" {
+  sample = sample_app()
+  theater = Theater.read(sample.theater.dome, "seat,x,y,z\nA10,-1,2,-1.5\nA1,1,2,-1.5\n")
+  var screen = Screen(App(sample.catalog.value, theater, sample.clocks.value, sample.setting))
+  expect dialog_lines(type_keys(edit screen, "ga1", (80, 24)))[..4] == ["a1", "A10", "A1", ""]
+  _ = type_keys(edit screen, "\r")
+  expect screen.app.theater.seats[screen.app.seat].name == "A1"
 }
 
 test "the list of seats can be narrowed to a category" {
@@ -329,6 +357,14 @@ test "editing the tour keeps her place in it, and leaves the chart as it is" {
   expect before.contains("o tour 3/5")
   expect type_keys(edit screen, "o{keys}{escape}") == before.replace("3/5", progress)
   (key, wanted) = each(("n", next), ("b", back))
+  _ = type_keys(edit screen, key)
+  expect chosen_on(screen) == wanted
+}
+
+test "the gap stays between the same stops when the one before it is removed too" {
+  var screen = Screen(sample_app())
+  expect type_keys(edit screen, "{five_stops}bbox{up}x{escape}", (80, 24)).ends_with("(3)")
+  (key, wanted) = each(("n", "Gemini"), ("b", "Orion"))
   _ = type_keys(edit screen, key)
   expect chosen_on(screen) == wanted
 }
@@ -546,6 +582,17 @@ test "the tour's list shows each stop's front, and all of a row fits when it scr
   expect listed[0] == "object front time ahead overhead behind hidden comfortable"
   expect listed[1].starts_with("Orion SSE 150° 21:00") and listed[3].starts_with("Gemini ESE 105°")
   expect listed[4].starts_with("Orion S 180° 21:00 90 2 0 0 64")
+}
+
+test "the rows of the open list follow the stops as they're moved and removed" {
+  moved = "/rigel\rm/sirius\rm/andromeda galaxy\rmo["
+  rows: List<Text> = [
+    "Rigel S 180° 21:00 87 0 0 5 87",
+    "Andromeda Gal… S 180° 21:00 57 28 5 2 27",
+    "Sirius S 180° 21:00 44 0 0 48 36",
+  ]
+  expect dialog_after(moved).filter(line => line.contains("21:00")) == rows
+  expect dialog_after("{moved}{up}x").filter(line => line.contains("21:00")) == rows[1..]
 }
 
 test "f in the tour offers a plan, all within 80 by 24" {
