@@ -1,8 +1,7 @@
 import random
 import ./geometry { angle_between, cos, rotate, sin, vector }
-import ./helpers { any_direction, app_with, between, listed_at, sample_app }
+import ./helpers { any_direction, app_with, between, listed_at, sample_app, sample_dome }
 import ./obstruction { Cuboid, Cylinder, Obstruction, Shape, Sphere }
-import ./samples
 import ./sightline { Category, Trouble }
 import ./theater { Neck }
 
@@ -181,7 +180,7 @@ fn cluttered_dome(seed: u32, leeway: F64) -> Dome {
     :sphere(Sphere { radius: thin + 0.3 }),
   ]
   Dome {
-    ..Dome.read(samples.dome),
+    ..sample_dome(),
     neck: Neck {
       turn: between(edit rng, 60.0, 180.0) - leeway,
       up: between(edit rng, 20.0, 80.0) - leeway,
@@ -264,17 +263,15 @@ table Look     | elevation: F64 {
 
 // Seat 0 lies flat and faces the front, and seats 1 and 2 face this way, flat and upright.
 fn app_facing(facing: F64, tilt: F64, eye: Vector) -> App {
-  sample = sample_app()
-  dome = Dome { ..sample.theater.dome, tilt }
+  dome = Dome { ..sample_dome(), tilt }
   var seats = "seat,x,y,z,facing,recline\n"
   for i, angles in ["0,90", "{facing},90", "{facing},0"] {
     seats.add("{i},{eye.x},{eye.y},{eye.z},{angles}\n")
   }
 
   above = dome.point_along(eye, z_axis) else panic("the dome is over the seats")
-  star = listed_at(app_with(sample.catalog.value, dome), above)
-  catalog = Catalog.read("id,ra,dec,mag\na,{star},1\n")
-  App(catalog, Theater.read(dome, seats), Zone.new_utc(), sample.setting)
+  star = listed_at(app_with(dome: dome), above)
+  app_with(Catalog.read("id,ra,dec,mag\na,{star},1\n"), dome, seats)
 }
 
 test "upright from a seat is as if she'd faced its way and tipped her head" (

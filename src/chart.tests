@@ -2,7 +2,7 @@ import random
 import ./camera { Camera, Spot, Way }
 import ./catalog { Catalog }
 import ./geometry { angle_between, rotate }
-import ./helpers { app_with, between, listed_at, sample_app }
+import ./helpers { app_with, between, listed_at, sample_app, sample_dome }
 import ./obstruction { Cylinder, Obstruction, Shape }
 import ./samples
 import ./search
@@ -245,7 +245,7 @@ fn points_of(stroke: Stroke, dome: Dome) -> List<Vector> {
 }
 
 // A sky with one constellation, whose stars are too faint to be marked.
-fn app_with_stroke(stroke: Stroke, dome: Dome = Dome.read(samples.dome)) -> App {
+fn app_with_stroke(stroke: Stroke, dome: Dome = sample_dome()) -> App {
   empty = app_with(Catalog.read("id,ra,dec,mag\na,0,0,20\n"), dome)
   var stars = "id,ra,dec,mag\n", lines = "constellation,stars\nX,"
   for i, point in points_of(stroke, dome) {
@@ -442,8 +442,7 @@ test "any figure is whole, from any seat, at any zoom and tilt" (
     stroke.push((between(edit rng, 0.0, 360.0), between(edit rng, -40.0, 90.0)))
   }
 
-  var app =
-    app_with_stroke(stroke, Dome { ..Dome.read(samples.dome), tilt: between(edit rng, 0.0, 30.0) })
+  var app = app_with_stroke(stroke, Dome { ..sample_dome(), tilt: between(edit rng, 0.0, 30.0) })
   app.choose(:star(rng.below(4)))
   app.choose_seat(rng.below(92))
   if rng.below(3) > 0 { app.toggle_seat_view() }
@@ -473,7 +472,7 @@ test "an obstruction's name doesn't rub out a line that passes behind it" {
   altitude = F64(each(20..40))
   charts = ["", "microphone stand"].map(name => {
     stand = Obstruction { name, x: -2.0, y: 5.5, z: -0.5, shape }
-    dome = Dome { ..Dome.read(samples.dome), obstructions: [stand] }
+    dome = Dome { ..sample_dome(), obstructions: [stand] }
     var app = app_with_stroke([(140.0, altitude), (200.0, altitude)], dome)
     app.toggle_seat_view()
     drawn(app)

@@ -7,6 +7,7 @@ import ./geometry { Vector, direction }
 import ./samples
 import ./search
 import ./setting { Setting }
+import ./sky { Place }
 import ./theater { Dome, Theater }
 import ./tour { Stop, Tour }
 
@@ -18,10 +19,11 @@ pub fn any_direction(edit rng: random.Rng) -> Vector {
   direction(between(edit rng, -180.0, 180.0), between(edit rng, -1.0, 1.0).asin().to_degrees())
 }
 
-pub fn sample_theater() -> Theater { Theater.read(Dome.read(samples.dome), samples.seats) }
+pub fn sample_dome() -> Dome { Dome.read(samples.dome) }
+pub fn sample_theater() -> Theater { Theater.read(sample_dome(), samples.seats) }
 
 // The sample sky and theater, at 21:00 UTC on 7 January 2027.
-pub fn sample_app() -> App { app_with(sample_catalog()) }
+pub fn sample_app() -> App { app_with() }
 
 pub fn sample_catalog() -> Catalog {
   var catalog = Catalog.read(samples.stars)
@@ -29,9 +31,8 @@ pub fn sample_catalog() -> Catalog {
   catalog
 }
 
-// The sample with a tour such as "Orion, Sirius@150", in which a front is 180 unless it's given.
-pub fn touring(stops: Str) -> App {
-  var app = sample_app()
+// An app with a tour such as "Orion, Sirius@150", in which a front is 180 unless it's given.
+pub fn touring(stops: Str, take app: App = sample_app()) -> App {
   app.tour = Tour(stops.split(',').map(stop => {
     (name, front) = stop.trim().cut('@')
     Stop { object: search.find(app.catalog.value, name)[0], setting: app.setting }.with_front(
@@ -40,6 +41,19 @@ pub fn touring(stops: Str) -> App {
   }))
 
   app
+}
+
+// A constellation or a bright star, anywhere on Earth within a year. Its front is exact as a float,
+// and is a whole number of steps from about half of the others.
+pub fn any_stop(edit rng: random.Rng, app: App) -> Stop {
+  Stop {
+    object: search.find(app.catalog.value, "")[rng.below(80)],
+    setting: Setting {
+      place: Place { latitude: F64(rng.below(181) - 90), longitude: F64(rng.below(361) - 180) },
+      time: app.setting.time + 1m * rng.below(525_600),
+      front: F64(rng.below(97) - 48) * 7.5,
+    },
+  }
 }
 
 pub const six_stops = "Orion, Sirius, Taurus, Gemini, Cassiopeia, Polaris"
@@ -59,8 +73,12 @@ pub const mixed_bootes = """
   Bootes,gam-Boo rho-Boo alf-Boo
   """
 
-pub fn app_with(catalog: Catalog, dome: Dome = Dome.read(samples.dome)) -> App {
-  theater = Theater.read(dome, samples.seats)
+pub fn app_with(
+  catalog: Catalog = sample_catalog(),
+  dome: Dome = sample_dome(),
+  seats: Str = samples.seats,
+) -> App {
+  theater = Theater.read(dome, seats)
   time = Moment.from_seconds(1_799_355_600)
   App(catalog, theater, zone.Zone.new_utc(), Setting {
     place: theater.dome.place,

@@ -1,10 +1,8 @@
 import random
-import ./helpers { eight_stops, on_panel, sample_app, six_stops, touring, uneven_stops }
-import ./search
-import ./setting { Setting }
-import ./sky { Place }
-import ./theater { Dome, Neck, Theater }
-import ./tour { Stop }
+import ./helpers {
+  any_stop, app_with, eight_stops, on_panel, sample_dome, six_stops, touring, uneven_stops,
+}
+import ./theater { Dome, Neck }
 
 fn offer_for(app: App) -> Offer { make(app, tour_plan.make(app)) }
 
@@ -55,16 +53,8 @@ test "nothing is offered if every front would cost a stop seats" {
 
 // From this one seat, only what's within 2° of the front is comfortable. Sirius is at 141°.
 fn marks_for_stiff_neck(stops: Str) -> List<Bool> {
-  sample = touring(stops)
-  dome = Dome {
-    ..sample.theater.dome,
-    neck: Neck { turn: 2.0, up: 60.0, down: 60.0 },
-    obstructions: [],
-  }
-
-  theater = Theater.read(dome, "seat,x,y,z,facing,recline\nA1,0,0,0,0,0")
-  var app = App(sample.catalog.value, theater, sample.clocks.value, sample.setting)
-  app.tour = sample.tour
+  dome = Dome { ..sample_dome(), neck: Neck { turn: 2.0, up: 60.0, down: 60.0 }, obstructions: [] }
+  app = touring(stops, app_with(dome: dome, seats: "seat,x,y,z,facing,recline\nA1,0,0,0,0,0"))
   :plan(plan) = offer_for(app) else panic("some front will do")
   plan.map(stop => stop.is_beyond_help)
 }
@@ -104,21 +94,8 @@ fn plain_offer(take app: App) -> Text {
 
 // With so few seats, ties are common.
 fn any_tour(edit rng: random.Rng) -> App {
-  sample = sample_app()
-  theater = Theater.read(sample.theater.dome, "seat,x,y,z,recline\nA1,-1,2,-1.5,30\nA2,2,1,-1.5,30")
-  var app = App(sample.catalog.value, theater, sample.clocks.value, sample.setting)
-  everything = search.find(app.catalog.value, "")
-  for _ in 0..=rng.below(4) {
-    app.tour.add(Stop {
-      object: everything[rng.below(80)],
-      setting: Setting {
-        place: Place { latitude: F64(rng.below(181) - 90), longitude: F64(rng.below(361) - 180) },
-        time: app.setting.time + 1m * rng.below(525_600),
-        front: F64(rng.below(97) - 48) * 7.5,
-      },
-    })
-  }
-
+  var app = app_with(seats: "seat,x,y,z,recline\nA1,-1,2,-1.5,30\nA2,2,1,-1.5,30")
+  for _ in 0..=rng.below(4) { app.tour.add(any_stop(edit rng, app)) }
   app
 }
 

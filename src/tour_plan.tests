@@ -1,9 +1,6 @@
 import random
-import ./helpers { eight_stops, on_panel, sample_app, touring, uneven_stops }
-import ./search
+import ./helpers { any_stop, eight_stops, on_panel, sample_app, touring, uneven_stops }
 import ./setting { Setting }
-import ./sky { Place }
-import ./tour { Stop }
 
 // Writes each stop as its count before, and its front and count after.
 fn summary(app: App) -> Text {
@@ -42,17 +39,7 @@ test "accepting a plan gives the counts offered, loses no seat and changes only 
   seed: u32,
 ) {
   var rng = random.new(seed), app = sample_app()
-  everything = search.find(app.catalog.value, "")
-  for _ in 0..4 {
-    app.tour.add(Stop {
-      object: everything[rng.below(80)],
-      setting: Setting {
-        place: Place { latitude: F64(rng.below(181) - 90), longitude: F64(rng.below(361) - 180) },
-        time: app.setting.time + 1m * rng.below(525_600),
-        front: F64(rng.below(97) - 48) * 7.5,
-      },
-    })
-  }
+  for _ in 0..4 { app.tour.add(any_stop(edit rng, app)) }
 
   plan = make(app)
   var planned = copy app

@@ -1,8 +1,8 @@
 // A Session runs the view with no terminal.
 import ./helpers {
-  app_with, eight_stops, mixed_bootes, sample_app, sample_catalog, six_stops, touring, uneven_stops,
+  app_with, eight_stops, mixed_bootes, sample_app, sample_catalog, sample_dome, six_stops, touring,
+  uneven_stops,
 }
-import ./samples
 import ./sightline { Sight }
 import ./theater { Dome, Neck, Theater }
 import ./tour_file
@@ -176,7 +176,7 @@ test "the counts on the screen add up, and match the marks on the plan" (pick: u
 // With this much freedom, some seats are comfortable with an object overhead or behind.
 fn supple_app() -> App {
   neck = Neck { turn: 140.0, up: 55.0, down: 30.0 }
-  app_with(sample_catalog(), Dome { ..Dome.read(samples.dome), neck })
+  app_with(dome: Dome { ..sample_dome(), neck })
 }
 
 // The marks that README.md gives.
@@ -280,9 +280,7 @@ test "seats are chosen on the plan, or by name" {
 }
 
 test "the seat whose whole name is typed is selected, though another is listed first" {
-  sample = sample_app()
-  theater = Theater.read(sample.theater.dome, "seat,x,y,z\nA10,-1,2,-1.5\nA1,1,2,-1.5\n")
-  var screen = Screen(App(sample.catalog.value, theater, sample.clocks.value, sample.setting))
+  var screen = Screen(app_with(seats: "seat,x,y,z\nA10,-1,2,-1.5\nA1,1,2,-1.5\n"))
   expect dialog_lines(type_keys(edit screen, "ga1", (80, 24)))[..4] == ["a1", "A10", "A1", ""]
   _ = type_keys(edit screen, "\r")
   expect screen.app.theater.seats[screen.app.seat].name == "A1"
@@ -303,10 +301,9 @@ test "from a seat, an obstruction hides the stars behind it" {
 
 // The compass point that's highest on the chart, after these keys, from a level dome's one seat.
 fn top_from_seat(facing: Int, recline: Int, keys: Str) -> Text? {
-  sample = sample_app()
-  dome = Dome { ..sample.theater.dome, radius: 3.0, tilt: 0.0, obstructions: [] }
-  theater = Theater.read(dome, "seat,x,y,z,facing,recline\nA1,0,0,0,{facing},{recline}\n")
-  var screen = Screen(App(sample.catalog.value, theater, sample.clocks.value, sample.setting))
+  dome = Dome { ..sample_dome(), radius: 3.0, tilt: 0.0, obstructions: [] }
+  seats = "seat,x,y,z,facing,recline\nA1,0,0,0,{facing},{recline}\n"
+  var screen = Screen(app_with(dome: dome, seats: seats))
   shown = type_keys(edit screen, "p40N,0E\r{keys}").lines()[1..].join(" ")
   letters = shown.chars.map(char => if unicode.is_letter(char) { "{char}" } else { " " }).join("")
   "{try letters.words().first_where(word => word is "N" | "E" | "S" | "W")}"
