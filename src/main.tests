@@ -322,6 +322,12 @@ test "a tour that can't be saved is warned of, and printed" {
   expect Stdout.out.contains(`"star": "alf-Lyr"`)
 }
 
+// Runs the program on a tour's file while `outsider` runs too, and returns its exit code.
+fn run_beside<E>(tour: Str = "show.json", outsider: fn() fails E) -> u8 {
+  Env.arguments = ["--tour", tour, "--time", "2027-01-07 21:00Z"]
+  tasks.all(() => outsider(), () => main()).1
+}
+
 // The last line of the screen, as a terminal would show it now.
 fn bottom_line() -> Text {
   var pane = tui.Pane.new(80, 24, 0)
@@ -331,24 +337,20 @@ fn bottom_line() -> Text {
 
 test "a save that failed is tried again at the next change, and not at the next key" {
   run_as_written()
-  Env.arguments = ["--tour", "later/show.json", "--time", "2027-01-07 21:00Z"]
   Stdin.after(1s, "/orion\rm")
   Stdin.after(3s, "+")
   Stdin.after(5s, "/sirius\rm")
   Stdin.after(7s, "q")
-  (code, _) = tasks.all(
-    () => main(),
-    () => {
-      _ = tasks.sleep(2s)
-      expect bottom_line().starts_with("The tour isn't saved")
-      io.make_folders("later")
-      _ = tasks.sleep(2s)
-      expect bottom_line().starts_with("The tour isn't saved") and not io.exists("later/show.json")
-      _ = tasks.sleep(2s)
-      expect io.read_text("later/show.json") == tour_text(touring("Orion, Sirius"))
-      expect bottom_line().starts_with("? help") and bottom_line().ends_with("2/2")
-    },
-  )
+  code = run_beside("later/show.json", () => {
+    _ = tasks.sleep(2s)
+    expect bottom_line().starts_with("The tour isn't saved")
+    io.make_folders("later")
+    _ = tasks.sleep(2s)
+    expect bottom_line().starts_with("The tour isn't saved") and not io.exists("later/show.json")
+    _ = tasks.sleep(2s)
+    expect io.read_text("later/show.json") == tour_text(touring("Orion, Sirius"))
+    expect bottom_line().starts_with("? help") and bottom_line().ends_with("2/2")
+  })
 
   expect code == 0 and not Stdout.out.contains(`"stops"`)
 }
@@ -376,16 +378,10 @@ test "whatever fails, the file holds the old tour or the new one" {
 
 // Runs the program on show.json. `text` is saved there by someone else, `delay` after it starts.
 fn run_beside_writer(text: Str, delay: Duration) -> u8 {
-  Env.arguments = ["--tour", "show.json"]
-  (code, _) = tasks.all(
-    () => main(),
-    () => {
-      _ = tasks.sleep(delay)
-      io.save("show.json", text)
-    },
-  )
-
-  code
+  run_beside(() => {
+    _ = tasks.sleep(delay)
+    io.save("show.json", text)
+  })
 }
 
 fn tour_of_one_star() -> Text {
@@ -427,29 +423,25 @@ test "whatever someone else saves, and whenever, it stays, and her own stops are
 
 test "an earlier version of her tour that someone puts back isn't overwritten" {
   run_as_written()
-  Env.arguments = ["--tour", "show.json"]
   Stdin.after(1s, "/orion\rm")
   Stdin.after(3s, "/sirius\rm")
   Stdin.after(5s, "/vega\rm")
   Stdin.after(7s, "q")
-  (code, kept) = tasks.all(
-    () => main(),
-    () => {
-      _ = tasks.sleep(2s)
-      earlier = io.read_text("show.json")
-      _ = tasks.sleep(2s)
-      expect io.read_text("show.json").contains("alf-CMa")
-      io.save("show.json", earlier)
-      expect not Stdout.out.contains("isn't saved")
-      _ = tasks.sleep(2s)
-      expect Stdout.out.contains("isn't saved")
-      earlier
-    },
-  )
+  var earlier = ""
+  code = run_beside(() => {
+    _ = tasks.sleep(2s)
+    earlier = io.read_text("show.json")
+    _ = tasks.sleep(2s)
+    expect io.read_text("show.json").contains("alf-CMa")
+    io.save("show.json", earlier)
+    expect not Stdout.out.contains("isn't saved")
+    _ = tasks.sleep(2s)
+    expect Stdout.out.contains("isn't saved")
+  })
 
-  expect code == 1 and io.read_text("show.json") == kept
+  expect code == 1 and io.read_text("show.json") == earlier
   sky = helpers.sample_catalog()
-  expect tour_file.read(kept, sky).map(stop => stop.object.title(sky)) == ["Orion"]
+  expect tour_file.read(earlier, sky).map(stop => stop.object.title(sky)) == ["Orion"]
   expect [`"Orion"`, `"alf-CMa"`, `"alf-Lyr"`].all(stop => Stdout.out.contains(stop))
 }
 
@@ -458,23 +450,19 @@ type Meddling = leaves_alone | deletes | puts_back
 test "quitting saves her tour once more, whatever became of its file" {
   run_as_written()
   meddling = each(Meddling.all)
-  Env.arguments = ["--tour", "show.json", "--time", "2027-01-07 21:00Z"]
   Stdin.after(1s, "/orion\rm")
   Stdin.after(3s, "/sirius\rm")
   Stdin.after(5s, "q")
-  (code, _) = tasks.all(
-    () => main(),
-    () => {
-      _ = tasks.sleep(2s)
-      earlier = io.read_text("show.json")
-      _ = tasks.sleep(2s)
-      match meddling {
-        :leaves_alone => {}
-        :deletes => io.remove("show.json")
-        :puts_back => io.save("show.json", earlier)
-      }
-    },
-  )
+  code = run_beside(() => {
+    _ = tasks.sleep(2s)
+    earlier = io.read_text("show.json")
+    _ = tasks.sleep(2s)
+    match meddling {
+      :leaves_alone => {}
+      :deletes => io.remove("show.json")
+      :puts_back => io.save("show.json", earlier)
+    }
+  })
 
   (orion, both) = (tour_text(touring("Orion")), tour_text(touring("Orion, Sirius")))
   if meddling == :puts_back {
@@ -510,7 +498,6 @@ fn check_ending(events: [Event], exit: Exit) {
   first = tour_file.write(hers, sky)
   var last_seen = copy first
   io.save("show.json", first)
-  Env.arguments = ["--tour", "show.json", "--time", "2027-01-07 21:00Z"]
   for i, event in events {
     if not event.keys.is_empty() { Stdin.after(2s * (i + 1), event.keys) }
   }
@@ -522,33 +509,31 @@ fn check_ending(events: [Event], exit: Exit) {
     :hang_up => Signals.after(end, :hup)
   }
 
-  (found, code) = tasks.all(
-    () => {
-      _ = tasks.sleep(1s)
-      for event in events {
-        before = copy hers
-        match event {
-          :adds_sirius => if hers.last() != stops[1] { hers.push(stops[1]) }
-          :adds_vega => if hers.last() != stops[2] { hers.push(stops[2]) }
-          :removes_last => _ = hers.pop()
-          :steps => {}
-          :they_delete => io.remove("show.json")
-          :they_save => io.save("show.json", "half an edit")
-          :they_restore => io.save("show.json", first)
-        }
-
-        _ = tasks.sleep(2s)
-        if hers != before {
-          has_changed = true
-          text = tour_file.write(hers, sky)
-          if tour_on_disk() == text { last_seen = text }
-        }
+  var found: Text? = none
+  code = run_beside(() => {
+    _ = tasks.sleep(1s)
+    for event in events {
+      before = copy hers
+      match event {
+        :adds_sirius => if hers.last() != stops[1] { hers.push(stops[1]) }
+        :adds_vega => if hers.last() != stops[2] { hers.push(stops[2]) }
+        :removes_last => _ = hers.pop()
+        :steps => {}
+        :they_delete => io.remove("show.json")
+        :they_save => io.save("show.json", "half an edit")
+        :they_restore => io.save("show.json", first)
       }
 
-      tour_on_disk()
-    },
-    () => main(),
-  )
+      _ = tasks.sleep(2s)
+      if hers != before {
+        has_changed = true
+        text = tour_file.write(hers, sky)
+        if tour_on_disk() == text { last_seen = text }
+      }
+    }
+
+    found = tour_on_disk()
+  })
 
   text = tour_file.write(hers, sky)
   is_theirs = found is some(held) and held != last_seen and held != text
@@ -699,19 +684,15 @@ test "a plan is saved when it's accepted, and not before" {
     )
   )
   io.save("show.json", before)
-  Env.arguments = ["--tour", "show.json"]
   Stdin.after(1s, "of\x1b")
   Stdin.after(3s, "f\r")
   Stdin.after(5s, "\x1bq")
-  (code, _) = tasks.all(
-    () => main(),
-    () => {
-      for wanted in [before, after] {
-        _ = tasks.sleep(2s)
-        expect io.read_text("show.json") == wanted
-      }
-    },
-  )
+  code = run_beside(() => {
+    for wanted in [before, after] {
+      _ = tasks.sleep(2s)
+      expect io.read_text("show.json") == wanted
+    }
+  })
 
   expect code == 0
 }
@@ -738,19 +719,15 @@ test "a one-front plan is saved when it's accepted, and switching saves nothing"
   // Any save would drop the blank lines.
   before = "{tour_text(touring(stops))}\n\n"
   io.save("show.json", before)
-  Env.arguments = ["--tour", "show.json"]
   Stdin.after(1s, "of111\x1b")
   Stdin.after(3s, "f1\r")
   Stdin.after(5s, "\x1bq")
-  (code, _) = tasks.all(
-    () => main(),
-    () => {
-      for wanted in [before, tour_text(touring(planned))] {
-        _ = tasks.sleep(2s)
-        expect io.read_text("show.json") == wanted
-      }
-    },
-  )
+  code = run_beside(() => {
+    for wanted in [before, tour_text(touring(planned))] {
+      _ = tasks.sleep(2s)
+      expect io.read_text("show.json") == wanted
+    }
+  })
 
   expect code == 0
 }
