@@ -2,20 +2,20 @@ import random
 import ./camera { Camera, Spot, Way }
 import ./catalog { Catalog }
 import ./geometry { angle_between, rotate }
-import ./helpers { app_with, between, listed_at, sample_app, sample_dome }
+import ./helpers { app_with, between, listed_at, middle_of, sample_app, sample_dome }
 import ./obstruction { Cylinder, Obstruction, Shape }
 import ./samples
 import ./search
 import ./sky
 import ./theater { Dome }
 
-fn drawn(app: App, size: (Int, Int) = (81, 41)) -> Text {
+const usual_size = (81, 41)
+
+fn drawn(app: App, size: (Int, Int) = usual_size) -> Text {
   var frame = Frame.new(size)
   draw(edit frame, app)
   frame.text()
 }
-
-fn middle_of(chart: Str) -> Char? { (try chart.lines().get(20)).char_list().get(40) }
 
 test "whatever is chosen is in the middle, even below the horizon" (
   pick: u16,
@@ -26,9 +26,9 @@ test "whatever is chosen is in the middle, even below the horizon" (
   app.set_place(place)
   everything = search.find(app.catalog.value, "")
   app.choose(everything[pick % everything.size])
-  expect middle_of(drawn(app)) == '◎'
+  expect middle_of(drawn(app), usual_size) == '◎'
   app.move_time(1h * Int(hours))
-  expect middle_of(drawn(app)) == '◎'
+  expect middle_of(drawn(app), usual_size) == '◎'
 }
 
 test "panning lets go of the object, and it can be centered again" {
@@ -36,9 +36,9 @@ test "panning lets go of the object, and it can be centered again" {
   app.choose(search.find(app.catalog.value, "Rigel")[0])
   app.pan(:left)
   app.move_time(10m)
-  expect drawn(app).contains("◎") and middle_of(drawn(app)) != '◎'
+  expect drawn(app).contains("◎") and middle_of(drawn(app), usual_size) != '◎'
   app.center_object()
-  expect middle_of(drawn(app)) == '◎'
+  expect middle_of(drawn(app), usual_size) == '◎'
 }
 
 test "a faint star is drawn and then named as the zoom closes in, and stays" {
@@ -140,9 +140,10 @@ test "from any seat the object is in the middle, and crossed out just if it's hi
   app.toggle_seat_view()
   app.choose_seat(seat % app.theater.seats.size)
   app.move_time(1h * Int(hours))
-  expect middle_of(drawn(app)) == if app.sights()[app.seat].category == :hidden { '⊗' } else { '◎' }
+  expect middle_of(drawn(app), usual_size)
+    == if app.sights()[app.seat].category == :hidden { '⊗' } else { '◎' }
   app.toggle_seat_view()
-  expect middle_of(drawn(app)) == '◎'
+  expect middle_of(drawn(app), usual_size) == '◎'
 }
 
 test "the backdrop behind a star agrees with the verdict on it" (pick: u16, seat: u8, hours: u8) {

@@ -93,3 +93,9 @@ pub fn listed_at(app: App, point: Vector) -> Text {
   ra = position.y.atan2(position.x).to_degrees().floor_mod(360.0) / 15.0
   "{ra},{position.z.clamp(-1.0, 1.0).asin().to_degrees()}"
 }
+
+// The character in the middle cell of a chart of this many columns and rows.
+pub fn middle_of(chart: Str, size: (Int, Int)) -> Char? {
+  (columns, rows) = size
+  (try chart.lines().get(rows / 2)).char_list().get(columns / 2)
+}

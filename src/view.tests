@@ -1,7 +1,7 @@
 // A Session runs the view with no terminal.
 import ./helpers {
-  app_with, eight_stops, mixed_bootes, sample_app, sample_catalog, sample_dome, six_stops, touring,
-  uneven_stops,
+  app_with, eight_stops, middle_of, mixed_bootes, sample_app, sample_catalog, sample_dome,
+  six_stops, touring, uneven_stops,
 }
 import ./sightline { Sight }
 import ./theater { Dome, Neck, Theater }
@@ -93,7 +93,14 @@ test "a search that finds nothing says so, and changes nothing" {
   expect screen_after("/xyzzy\r{escape}") == screen_after("")
 }
 
-fn middle_of(screen: Str) -> Char? { (try screen.lines().get(12)).char_list().get(23) }
+// On a screen of 80 by 24, the chart has this much, below the status line and left of the panel.
+const chart_columns = 47
+const chart_rows = 22
+
+// The character in the middle of that chart.
+fn centered_on(shown: Str) -> Char? {
+  middle_of(try shown.cut('\n').1, (chart_columns, chart_rows))
+}
 
 test "each of the sample's names finds its own object, and puts it in the middle" {
   set_time_limit(120s)
@@ -101,7 +108,7 @@ test "each of the sample's names finds its own object, and puts it in the middle
   sky = screen.app.catalog.value
   for object in search.find(sky, "") {
     shown = type_keys(edit screen, "/{object.title(sky)}\r", (80, 24))
-    expect screen.app.object == object and middle_of(shown) == '◎'
+    expect screen.app.object == object and centered_on(shown) == '◎'
   }
 }
 
@@ -135,7 +142,7 @@ fn check_following(steps: [Step]) {
     shown = type_keys(edit screen, step.keys, (80, 24))
     is_following = step.follows else is_following
     if is_following {
-      expect middle_of(shown) == '◎' or (screen.app.is_seated and middle_of(shown) == '⊗')
+      expect centered_on(shown) == '◎' or (screen.app.is_seated and centered_on(shown) == '⊗')
     } else if step is :step_time | :type_time | :travel | :turn_sky {
       expect screen.app.camera.forward == before
     }
@@ -153,24 +160,6 @@ fn counts_on(screen: Str) -> List<Int> {
   ["△ ahead", "○ overhead", "▽ behind", "× hidden"].filter_map(title => {
     (try (try screen.cut_text(title).1).words().first()).to_int()
   })
-}
-
-test "the counts on the screen add up, and match the marks on the plan" (pick: u16, hours: u8) {
-  var app = sample_app()
-  everything = search.find(app.catalog.value, "")
-  app.choose(everything[pick % everything.size])
-  app.move_time(1h * Int(hours))
-  var screen = Screen(app)
-  shown = type_keys(edit screen, "", (80, 24))
-  below_rule = shown.cut_text("─ front ─").1 else panic("there's no plan")
-  plan = below_rule.lines()
-    .map(line => line.char_list().map(c => "{c}"))
-    .map(cells => cells[min(47, cells.size)..].join(""))
-    .join("")
-  marks = [["▲", "△"], ["●", "○"], ["▼", "▽"], ["×"]].map(
-    symbols => symbols.sum(symbol => plan.count(symbol))
-  )
-  expect counts_on(shown) == marks and marks.sum() == 92
 }
 
 // With this much freedom, some seats are comfortable with an object overhead or behind.
@@ -202,14 +191,17 @@ fn check_verdicts_shown(app: App) -> List<Char> {
   )
 
   var screen = Screen(app)
-  rows = type_keys(edit screen, "", (80, 24)).lines().map(line => {
-    line.char_list()[min(47, line.char_count())..].map(char => "{char}").join("")
+  shown = type_keys(edit screen, "", (80, 24))
+  rows = shown.lines().map(line => {
+    line.char_list()[min(chart_columns, line.char_count())..].map(char => "{char}").join("")
   })
 
+  expect counts_on(shown) == seats and seats.sum() == 92
   for i in 0..4 { expect numbers_in(rows[4 + i]) == [seats[i], comfortable[i]] }
   expect numbers_in(rows[8]) == [92, comfortable.sum()]
 
   // The sample lists its seats in the order that the plan is read in.
+  expect rows[13].contains("─ front ─")
   expect rows[14..23].join("").replace(" ", "").char_list() == marks
   expect rows[10].contains("Seat {app.theater.seats[app.seat].name}  {marks[app.seat]}")
   expect (rows[11].trim() == "comfortable") == (app.sights()[app.seat].trouble is none)
@@ -530,7 +522,7 @@ test "Enter goes to the best dark sky, and centers the object, from a seat too" 
   (tour, is_seated) = (screen.app.tour, screen.app.is_seated)
   shown = type_keys(edit screen, "f\r", (80, 24))
   expect shown.starts_with("2027-01-08 00:00 UTC  51.48°N 0.00°E  front NW 315°")
-  expect middle_of(shown) == '◎' and total_on(shown) == 89
+  expect centered_on(shown) == '◎' and total_on(shown) == 89
   expect screen.app.tour == tour and screen.app.is_seated == is_seated
   expect status_after("/sirius\rf\r") == status_after("/sirius\r<[[[")
 }
