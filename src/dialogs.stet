@@ -1,18 +1,82 @@
-// The dialogs that open over the chart.
-part of view
+// The dialogs that open over the chart. Each holds its own state, which lasts while it's open.
+import unicode
+import extra/term_ui as ui
+import extra/tui
+import ./app { App }
+import ./audience
+import ./best_skies { Sky }
+import ./input { Mistake }
+import ./keyboard { is_typed }
+import ./one_front { Offer, Refusal }
+import ./palette { Ink }
+import ./panel
+import ./search { Object }
+import ./setting { Setting }
+import ./sightline { Category }
+import ./tour { Stop }
+import ./tour_plan { Proposal }
 
-table Dialog | title: Str            | width: Size {
-  help       | "Keys"                | 72
-  place      | "Place"               | 72
-  time       | "Time"                | 72
-  search     | "Search"              | 72
-  seats      | "Seats"               | 72
-  skies      | "Best skies"          | 72
-  tour       | "Tour"                | 80
-  plan       | "A plan for the tour" | 80
+pub type Dialog =
+  | help
+  | place(Prompt)
+  | time(Prompt)
+  | search(MatchList)
+  | seats(SeatList)
+  | skies(SkyList)
+  | tour(TourList)
+  | plan(PlanList)
+
+// What a dialog asks for once it's been shown. One that it opens covers it until that's closed.
+pub type Outcome = stay | close | open(Dialog)
+
+// The most rows that a list shows before it scrolls.
+pub const list_rows = 12
+
+table title_and_width(dialog: Dialog) -> (Text, Size) {
+  :help      => ("Keys", 72)
+  :place(_)  => ("Place", 72)
+  :time(_)   => ("Time", 72)
+  :search(_) => ("Search", 72)
+  :seats(_)  => ("Seats", 72)
+  :skies(_)  => ("Best skies", 72)
+  :tour(_)   => ("Tour", 80)
+  :plan(_)   => ("A plan for the tour", 80)
 }
 
-const list_rows = 12
+// Shows the last of the open dialogs, which gets all the keys.
+pub fn show_top(edit stack: List<Dialog>, edit app: App) {
+  require not stack.is_empty()
+
+  top = stack.size - 1
+  (title, width) = title_and_width(stack[top])
+  floating(title, width, () => {
+    match stack[top].show(edit app) {
+      :stay => if ui.is_pressed(:escape) { _ = stack.pop() }
+      :close => _ = stack.pop()
+      :open(dialog) => stack.push(dialog)
+    }
+  })
+}
+
+// `ui.dialog` has the terminal's own background, which may be a glaring white.
+fn floating(title: Str, width: Size, contents: fn()) {
+  ui.overlay(:center, width: :fixed(width), () => ui.column(style: palette.style(:text), () => {
+    ui.panel("{title} (Esc closes)", border_style: palette.style(:compass), contents)
+  }))
+}
+
+fn Dialog.show(edit self, edit app: App) -> Outcome {
+  match edit self {
+    :help => show_help()
+    :place(box) => box.ask_place(edit app)
+    :time(box) => box.ask_time(edit app)
+    :search(list) => list.show(edit app)
+    :seats(list) => list.show(edit app)
+    :skies(list) => list.show(edit app)
+    :tour(list) => list.show(edit app)
+    :plan(list) => list.show(edit app)
+  }
+}
 
 const key_guide = [
   ("← ↑ ↓ →", "pan"),
@@ -32,43 +96,7 @@ const key_guide = [
   ("q", "quit"),
 ]
 
-fn Screen.open(edit self, dialog: Dialog) {
-  (@dialog, @typed, @mistake, @selected) = (dialog, "", "", 0)
-}
-
-// `ui.dialog` has the terminal's own background, which may be a glaring white.
-fn floating(dialog: Dialog, contents: fn()) {
-  ui.overlay(
-    :center,
-    width: :fixed(dialog.width),
-    () => ui.column(style: palette.style(:text), () => {
-      ui.panel("{dialog.title} (Esc closes)", border_style: palette.style(:compass), contents)
-    }),
-  )
-}
-
-fn Screen.show_dialog(edit self, dialog: Dialog) {
-  floating(dialog, () => {
-    match dialog {
-      :help => @help()
-      :search => @search()
-      :seats => @seats()
-      :skies => @list_skies()
-      :tour => @tour()
-      :plan => @offer_plan()
-      :place => @ask("40.7N 74W", (edit app, text) => app.set_place(setting.read_place(text)))
-      :time => @ask("2027-01-07 21:30, or either part", (edit app, text) => {
-        app.set_time(setting.read_time(text, app.clocks.value, app.setting.time))
-      })
-    }
-
-    if ui.is_pressed(:escape) {
-      @dialog = if dialog == :plan { :tour } else { none }
-    }
-  })
-}
-
-fn Screen.help(edit self) {
+fn show_help() -> Outcome {
   for (keys, action) in key_guide {
     ui.row(() => {
       ui.label(keys, style: palette.style(:heading), width: :fixed(11))
@@ -76,40 +104,58 @@ fn Screen.help(edit self) {
     })
   }
 
-  if is_typed('?') or is_typed('q') or ui.is_pressed(:enter) { @dialog = none }
+  if is_typed('?') or is_typed('q') or ui.is_pressed(:enter) { :close } else { :stay }
+}
+
+pub type Prompt { typed: Text = "", mistake: Mistake? = none }
+
+pub fn Prompt.new() -> Prompt { Prompt {} }
+
+fn Prompt.ask_place(edit self, edit app: App) -> Outcome {
+  @ask("40.7N 74W", text => app.set_place(setting.read_place(text)))
+}
+
+fn Prompt.ask_time(edit self, edit app: App) -> Outcome {
+  @ask("2027-01-07 21:30, or either part", text => {
+    app.set_time(setting.read_time(text, app.clocks.value, app.setting.time))
+  })
 }
 
 // Asks for a line of text, and stays open until `accept` takes it.
-fn Screen.ask(edit self, example: Str, accept: fn(edit App, Str) fails Mistake) {
+fn Prompt.ask(edit self, example: Str, accept: fn(Str) fails Mistake) -> Outcome {
   if ui.text_input("answer", edit @typed, placeholder: example) {
     {
-      accept(edit @app, @typed)
-      @dialog = none
+      accept(@typed)
+      return :close
     } catch e {
-      @mistake = e.message
+      @mistake = e
     }
   }
 
-  if not @mistake.is_empty() { ui.text(@mistake, style: palette.style(:warning)) }
+  if @mistake is some(mistake) { ui.text(mistake.message, style: palette.style(:warning)) }
+  :stay
 }
 
-fn Screen.open_search(edit self) {
-  @open(:search)
-  @update_matches()
+// The state is copied for each key, and every star may match, so the matches are frozen.
+pub type MatchList {
+  typed: Text = "",
+  pub readonly matches: Frozen<List<Object>>,
+  selected: Size = 0,
 }
 
-fn Screen.update_matches(edit self) {
-  (@matches, @selected) = (Frozen.of(search.find(@app.catalog.value, @typed)), 0)
+pub fn MatchList.new(app: App, typed: Str = "") -> MatchList {
+  MatchList { typed, matches: Frozen.of(search.find(app.catalog.value, typed)) }
 }
 
-fn Screen.search(edit self) {
+fn MatchList.show(edit self, edit app: App) -> Outcome {
   is_entered = ui.text_input("name", edit @typed, placeholder: "a star, an id or a constellation")
-  if ui.has_changed("name", @typed) { @update_matches() }
+  if ui.has_changed("name", @typed) { self = MatchList(app, @typed) }
   if @matches.value.is_empty() {
-    return ui.label("Nothing matches.", style: palette.style(:warning))
+    ui.label("Nothing matches.", style: palette.style(:warning))
+    return :stay
   }
 
-  to_room = @app.to_room()
+  to_room = app.to_room()
   @selected = ui.list(
     "matches",
     @matches.value.size,
@@ -118,35 +164,34 @@ fn Screen.search(edit self) {
     height: :fixed(list_rows),
     i => {
       object = @matches.value[i]
-      angles = @app.in_sky(to_room.apply(object.center(@app.catalog.value)))
+      angles = app.in_sky(to_room.apply(object.center(app.catalog.value)))
       ui.row(gap: 1, () => {
-        ui.label(object.title(@app.catalog.value), width: :fixed(20))
-        ui.label(object.description(@app.catalog.value), width: :fixed(20))
+        ui.label(object.title(app.catalog.value), width: :fixed(20))
+        ui.label(object.description(app.catalog.value), width: :fixed(20))
         ui.label(setting.position_text(angles))
       })
     },
   )
 
-  if is_entered {
-    @app.choose(@matches.value[@selected])
-    @dialog = none
-  }
+  if not is_entered { return :stay }
+  app.choose(@matches.value[@selected])
+  :close
 }
 
 // `summary` is how the seat sees the object, and is empty if there's none.
-data SeatRow { seat: Size, summary: Text, ink: Ink }
+pub data SeatRow { seat: Size, summary: Text, ink: Ink }
 
-fn Screen.open_seats(edit self) {
-  @open(:seats)
-  @update_seat_rows()
-  @selected = @app.seat
+pub type SeatList { typed: Text = "", pub readonly rows: Frozen<List<SeatRow>>, selected: Size }
+
+pub fn SeatList.new(app: App) -> SeatList {
+  SeatList { rows: Frozen.of(seat_rows(app, "")), selected: app.seat }
 }
 
-// Lists the seats whose name begins with what's typed, or whose category is that.
-fn Screen.update_seat_rows(edit self) {
-  (wanted, sights) = (unicode.name_key(@typed), @app.sights())
+// Lists the seats whose name's key begins with `wanted`, or whose category is that.
+fn seat_rows(app: App, wanted: Str) -> List<SeatRow> {
+  sights = app.sights()
   var rows = List<SeatRow>()
-  for i, seat in @app.theater.seats {
+  for i, seat in app.theater.seats {
     sight = sights.get(i)
     is_in_group = sight is some(seen)
       and (seen.category.name == wanted or (seen.is_comfortable() and wanted == "comfortable"))
@@ -154,23 +199,31 @@ fn Screen.update_seat_rows(edit self) {
     rows.push(match sight {
       some(seen) => SeatRow {
         seat: i,
-        summary: "{panel.category_text(seen).pad_end(12)}{panel.verdict(seen, @app.theater.dome)}",
+        summary: "{panel.category_text(seen).pad_end(12)}{panel.verdict(seen, app.theater.dome)}",
         ink: panel.sight_ink(seen),
       }
       none => SeatRow { seat: i, summary: "", ink: :text }
     })
   }
 
-  exact = rows.find_where(row => unicode.name_key(@app.theater.seats[row.seat].name) == wanted)
-  (@seat_rows, @selected) = (Frozen.of(rows), exact else 0)
+  rows
 }
 
-fn Screen.seats(edit self) {
+// Lists what's typed, with the cursor on the seat that has that whole name, if there's one.
+fn SeatList.narrow(edit self, app: App) {
+  wanted = unicode.name_key(@typed)
+  rows = seat_rows(app, wanted)
+  exact = rows.find_where(row => unicode.name_key(app.theater.seats[row.seat].name) == wanted)
+  (@rows, @selected) = (Frozen.of(rows), exact else 0)
+}
+
+fn SeatList.show(edit self, edit app: App) -> Outcome {
   is_entered = ui.text_input("seat", edit @typed, placeholder: "a seat, a category, or comfortable")
-  if ui.has_changed("seat", @typed) { @update_seat_rows() }
-  rows = @seat_rows.value
+  if ui.has_changed("seat", @typed) { @narrow(app) }
+  rows = @rows.value
   if rows.is_empty() {
-    return ui.label("No seat matches.", style: palette.style(:warning))
+    ui.label("No seat matches.", style: palette.style(:warning))
+    return :stay
   }
 
   @selected = ui.list(
@@ -180,31 +233,35 @@ fn Screen.seats(edit self) {
     takes_focus: false,
     height: :fixed(list_rows),
     i => ui.row(gap: 1, () => {
-      ui.label(@app.theater.seats[rows[i].seat].name, width: :fixed(12))
+      ui.label(app.theater.seats[rows[i].seat].name, width: :fixed(12))
       ui.label(rows[i].summary, style: palette.style(rows[i].ink))
     }),
   )
 
-  if is_entered {
-    @app.choose_seat(rows[@selected].seat)
-    @dialog = none
-  }
+  if not is_entered { return :stay }
+  app.choose_seat(rows[@selected].seat)
+  :close
 }
 
-fn Screen.open_skies(edit self) {
-  @open(:skies)
-  @skies = best_skies.find(@app, @app.object else return)
-  @selected = best_skies.suggested(@skies)
+// `skies` is empty if no object is chosen.
+pub type SkyList { skies: List<Sky> = [], selected: Size = 0 }
+
+pub fn SkyList.new(app: App) -> SkyList {
+  skies = best_skies.find(app, app.object else return SkyList {})
+  SkyList { selected: best_skies.suggested(skies), skies }
 }
 
 fn sky_line(time: Str, front: Str, count: Str) -> Text {
   "{time.pad_end(25)}{front.pad_end(8)}{count.pad_start(13)}"
 }
 
-fn Screen.list_skies(edit self) {
-  object = @app.object
-    else return ui.text("No object is chosen. Close this, and press / to search for one.")
-  ui.label(object.title(@app.catalog.value), style: palette.style(:chosen))
+fn SkyList.show(edit self, edit app: App) -> Outcome {
+  object = app.object else {
+    ui.text("No object is chosen. Close this, and press / to search for one.")
+    return :stay
+  }
+
+  ui.label(object.title(app.catalog.value), style: palette.style(:chosen))
   if not @skies.any(sky => sky.is_worth_showing()) {
     ui.label("No dark time has a comfortable seat.", style: palette.style(:warning))
   }
@@ -213,7 +270,7 @@ fn Screen.list_skies(edit self) {
   @selected = ui.list("skies", @skies.size, @selected, height: :at_most(@skies.size), i => {
     sky = @skies[i]
     line = sky_line(
-      setting.time_text(sky.setting.time, @app.clocks.value),
+      setting.time_text(sky.setting.time, app.clocks.value),
       setting.azimuth_text(sky.setting.front),
       "{sky.count}",
     )
@@ -222,16 +279,27 @@ fn Screen.list_skies(edit self) {
 
   ui.label("Enter go there", style: palette.style(:muted))
 
-  if ui.is_pressed(:enter) {
-    @app.go_to(@skies[@selected].setting)
-    @dialog = none
-  }
+  if not ui.is_pressed(:enter) { return :stay }
+  app.go_to(@skies[@selected].setting)
+  :close
 }
 
-fn Screen.open_tour(edit self) {
-  @open(:tour)
-  @stop_rows = @app.tour.stops.map(stop => stop_row(@app, stop))
-  @selected = @app.tour.current() else 0
+// The list is drawn from the tour itself. Counting a stop's seats is too slow to do at every key,
+// so `cache` remembers each stop's row. It goes by the stop and not by its position, so no edit of
+// the tour can make it wrong.
+pub type TourList {
+  pub readonly selected: Size,
+  cache: Frozen<Map<StopKey, Text>> = Frozen.of(Map()),
+}
+
+pub fn TourList.new(app: App) -> TourList { TourList { selected: app.tour.current() else 0 } }
+
+// All of a stop, with its floats as bits, since a key can't hold a float.
+type StopKey = (Object, Moment, [u64; 3])
+
+fn key_of(stop: Stop) -> StopKey {
+  Setting { place, time, front } = stop.setting
+  (stop.object, time, [place.latitude.bits(), place.longitude.bits(), front.bits()])
 }
 
 fn stop_title(app: App, stop: Stop) -> Text {
@@ -248,18 +316,29 @@ fn stop_row(app: App, stop: Stop) -> Text {
   "{stop_title(app, stop)}{front}{time}{counts.join("")}{comfortable}"
 }
 
-fn Screen.tour(edit self) {
-  if is_typed('f') { @open_plan() }
-  if @stop_rows.is_empty() {
-    return ui.text("No stops yet. Search for an object, and press m to add it.")
+// This takes in the stops that are out of sight too, so that scrolling never has to wait.
+fn TourList.fill_cache(edit self, app: App) {
+  for stop in app.tour.stops {
+    if @cache.value.has(key_of(stop)) { continue }
+    row = stop_row(app, stop)
+    @cache.edit_value(rows => rows[key_of(stop)] = row)
+  }
+}
+
+fn TourList.show(edit self, edit app: App) -> Outcome {
+  if is_typed('f') { return :open(:plan(PlanList(app))) }
+  if app.tour.stops.is_empty() {
+    ui.text("No stops yet. Search for an object, and press m to add it.")
+    return :stay
   }
 
+  @fill_cache(app)
   ui.label(
     "object         front     time    ahead overhead   behind   hidden comfortable",
     style: palette.style(:muted),
   )
-  @selected = ui.list("stops", @stop_rows.size, @selected, height: :at_most(list_rows), i => {
-    ui.label(@stop_rows[i])
+  @selected = ui.list("stops", app.tour.stops.size, @selected, height: :at_most(list_rows), i => {
+    ui.label(@cache.value[key_of(app.tour.stops[i])])
   })
 
   ui.label(
@@ -267,30 +346,24 @@ fn Screen.tour(edit self) {
     style: palette.style(:muted),
   )
 
-  if ui.is_pressed(:enter) {
-    @app.visit_stop(@selected)
-    @dialog = none
-  }
-
-  if is_typed('[') { @move_stop(@selected - 1) }
-  if is_typed(']') { @move_stop(@selected + 1) }
-  if is_typed('x') {
-    @app.tour.remove(@selected)
-    _ = @stop_rows.remove(@selected)
-  }
+  if is_typed('[') { @move_stop(edit app, @selected - 1) }
+  if is_typed(']') { @move_stop(edit app, @selected + 1) }
+  if is_typed('x') { app.tour.remove(@selected) }
+  if not ui.is_pressed(:enter) { return :stay }
+  app.visit_stop(@selected)
+  :close
 }
 
-fn Screen.move_stop(edit self, to: Int) {
-  if not (0 <= to < @stop_rows.size) { return }
-  @app.tour.swap(@selected, to)
-  @stop_rows.swap(@selected, to)
+fn TourList.move_stop(edit self, edit app: App, to: Int) {
+  if not (0 <= to < app.tour.stops.size) { return }
+  app.tour.swap(@selected, to)
   @selected = to
 }
 
-// This leaves the tour's list as it is, to come back to.
-fn Screen.open_plan(edit self) {
-  (@dialog, @plan, @one_front, @plan_row) = (:plan, tour_plan.make(@app), none, 0)
-}
+// `one_front` is shown in place of the usual plan, unless it's none. The two share the cursor.
+pub type PlanList { usual: List<Proposal>, one_front: Offer? = none, selected: Size = 0 }
+
+pub fn PlanList.new(app: App) -> PlanList { PlanList { usual: tour_plan.make(app) } }
 
 fn plan_line(app: App, stop: Stop, proposal: Proposal) -> Text {
   time = app.clocks.format("%H:%M", stop.setting.time)
@@ -302,15 +375,16 @@ fn plan_line(app: App, stop: Stop, proposal: Proposal) -> Text {
   "{stop_title(app, stop)}{time}  {cells.join(" → ")}{mark}"
 }
 
-fn Screen.offer_plan(edit self) {
-  if @plan.is_empty() {
-    return ui.text("No stops to plan. On the chart, search for an object, and press m to add it.")
+fn PlanList.show(edit self, edit app: App) -> Outcome {
+  if @usual.is_empty() {
+    ui.text("No stops to plan. On the chart, search for an object, and press m to add it.")
+    return :stay
   }
 
-  match @one_front {
-    none => @list_plan(@plan)
-    some(:plan(plan)) => @list_plan(plan)
-    some(:refusal(refusal)) => @explain_refusal(refusal)
+  outcome = match @one_front {
+    none => offer(@usual, edit @selected, edit app)
+    some(:plan(plan)) => offer(plan, edit @selected, edit app)
+    some(:refusal(refusal)) => explain(refusal)
   }
 
   is_usual = @one_front is none
@@ -322,18 +396,20 @@ fn Screen.offer_plan(edit self) {
 
   ui.label(which, style: palette.style(:heading))
   if is_typed('1') {
-    @one_front = if is_usual { one_front.make(@app, @plan) } else { none }
+    @one_front = if is_usual { one_front.make(app, @usual) } else { none }
   }
+
+  outcome
 }
 
-fn Screen.explain_refusal(edit self, refusal: Refusal) {
+fn explain(refusal: Refusal) -> Outcome {
   ui.label("No one front will do.", style: palette.style(:warning))
   ui.text(refusal.reason)
   ui.label("Enter go back to the tour", style: palette.style(:muted))
-  if ui.is_pressed(:enter) { @dialog = :tour }
+  if ui.is_pressed(:enter) { :close } else { :stay }
 }
 
-fn Screen.list_plan(edit self, plan: [Proposal]) {
+fn offer(plan: [Proposal], edit selected: Size, edit app: App) -> Outcome {
   before = tour_plan.turns(plan.map(proposal => proposal.before))
   after = tour_plan.turns(plan.map(proposal => proposal.after))
   ui.label("Turns: {before} → {after}", style: palette.style(:heading))
@@ -345,19 +421,16 @@ fn Screen.list_plan(edit self, plan: [Proposal]) {
     "object         time   front comfortable → front comfortable",
     style: palette.style(:muted),
   )
-  @plan_row = ui.list("plan", plan.size, @plan_row, height: :at_most(list_rows), i => {
-    ui.label(plan_line(@app, @app.tour.stops[i], plan[i]))
+  selected = ui.list("plan", plan.size, selected, height: :at_most(list_rows), i => {
+    ui.label(plan_line(app, app.tour.stops[i], plan[i]))
   })
 
   ui.label(
-    "Enter accept the whole plan  ↑ ↓ stop {@plan_row + 1} of {plan.size}",
+    "Enter accept the whole plan  ↑ ↓ stop {selected + 1} of {plan.size}",
     style: palette.style(:muted),
   )
 
-  if ui.is_pressed(:enter) {
-    tour_plan.accept(edit @app, plan)
-    selected = @selected
-    @open_tour()
-    @selected = selected
-  }
+  if not ui.is_pressed(:enter) { return :stay }
+  tour_plan.accept(edit app, plan)
+  :close
 }

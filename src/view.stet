@@ -1,41 +1,20 @@
 // What the screen shows, and what each key does.
-part dialogs
-
-import unicode
 import extra/term_ui as ui
-import extra/tui
 import ./app { App }
-import ./audience
-import ./best_skies { Sky }
 import ./chart
+import ./dialogs { Dialog, MatchList, Prompt, SeatList, SkyList, TourList }
 import ./fronts
-import ./input { Mistake }
-import ./one_front { Offer, Refusal }
-import ./palette { Ink }
+import ./keyboard { is_typed }
+import ./palette
 import ./panel
-import ./search { Object }
 import ./setting
-import ./sightline { Category }
-import ./tour { Stop }
-import ./tour_plan { Proposal }
 
-// The fields after `dialog` belong to the dialog that's open.
 pub type Screen {
   pub readonly app: App,
   // This replaces the hints for as long as it isn't empty.
   pub warning: Text = "",
-  dialog: Dialog? = none,
-  typed: Text = "",
-  mistake: Text = "",
-  selected: Size = 0,
-  matches: Frozen<List<Object>> = Frozen.of([]),
-  stop_rows: List<Text> = [],
-  seat_rows: Frozen<List<SeatRow>> = Frozen.of([]),
-  skies: List<Sky> = [],
-  plan: List<Proposal> = [],
-  // This is shown in place of the usual plan, unless it's none.
-  one_front: Offer? = none,
-  plan_row: Size = 0,
+  // The dialogs that are open, each of which covers the one before.
+  pub readonly stack: List<Dialog> = [],
 }
 
 pub fn Screen.new(take app: App) -> Screen { Screen { app } }
@@ -56,12 +35,12 @@ pub fn Screen.show(edit self) {
     @hint_line()
   })
 
-  if @dialog is some(dialog) { return @show_dialog(dialog) }
+  if not @stack.is_empty() { return dialogs.show_top(edit @stack, edit @app) }
   @chart_keys()
   @seat_keys()
   @setting_keys()
   @tour_keys()
-  if is_typed('?') { @open(:help) }
+  if is_typed('?') { @stack.push(:help) }
   if is_typed('q') { ui.quit() }
 }
 
@@ -87,8 +66,6 @@ fn Screen.hint_line(self) {
   ui.label("{hints}  o tour {progress}", style: palette.style(:muted))
 }
 
-fn is_typed(key: Char) -> Bool { ui.is_pressed(:char(key)) }
-
 fn Screen.chart_keys(edit self) {
   if ui.is_pressed(:left) { @app.pan(:left) }
   if ui.is_pressed(:right) { @app.pan(:right) }
@@ -97,7 +74,7 @@ fn Screen.chart_keys(edit self) {
   if is_typed('+') or is_typed('=') { @app.zoom_in() }
   if is_typed('-') { @app.zoom_out() }
   if is_typed('u') { @app.turn_upright() }
-  if is_typed('/') { @open_search() }
+  if is_typed('/') { @stack.push(:search(MatchList(@app))) }
   if is_typed('c') { @app.center_object() }
   if is_typed('0') { @app.show_whole_dome() }
 }
@@ -108,7 +85,7 @@ fn Screen.seat_keys(edit self) {
   if is_typed('s') { @app.move_seat(:down) }
   if is_typed('d') { @app.move_seat(:right) }
   if is_typed('v') { @app.toggle_seat_view() }
-  if is_typed('g') { @open_seats() }
+  if is_typed('g') { @stack.push(:seats(SeatList(@app))) }
 }
 
 fn Screen.setting_keys(edit self) {
@@ -118,14 +95,14 @@ fn Screen.setting_keys(edit self) {
   if is_typed('>') { @app.move_time(1h) }
   if is_typed('[') { @app.turn_sky(-F64(fronts.step)) }
   if is_typed(']') { @app.turn_sky(F64(fronts.step)) }
-  if is_typed('t') { @open(:time) }
-  if is_typed('p') { @open(:place) }
-  if is_typed('f') { @open_skies() }
+  if is_typed('t') { @stack.push(:time(Prompt())) }
+  if is_typed('p') { @stack.push(:place(Prompt())) }
+  if is_typed('f') { @stack.push(:skies(SkyList(@app))) }
 }
 
 fn Screen.tour_keys(edit self) {
   if is_typed('m') { @app.add_stop() }
   if is_typed('n') { @app.visit_stop(@app.tour.next()) }
   if is_typed('b') { @app.visit_stop(@app.tour.previous()) }
-  if is_typed('o') { @open_tour() }
+  if is_typed('o') { @stack.push(:tour(TourList(@app))) }
 }

@@ -1,10 +1,14 @@
 // A Session runs the view with no terminal.
+import unicode
+import ./audience
 import ./helpers {
   app_with, eight_stops, middle_of, mixed_bootes, sample_app, sample_catalog, sample_dome,
   six_stops, touring, uneven_stops,
 }
+import ./search { Object }
 import ./sightline { Sight }
 import ./theater { Dome, Neck, Theater }
+import ./tour { Stop }
 import ./tour_file
 
 const up = "\x1b[A"
@@ -85,7 +89,7 @@ test "a search lists what matches, and Enter chooses the selected one" {
   expect screen_after("/siri").contains("alf-CMa, mag -1.5    SE 141°, 14° up")
   var screen = Screen(sample_app())
   _ = type_keys(edit screen, "/mira{down}\r")
-  expect screen.app.object?.title(screen.app.catalog.value) == "Mirach" and screen.dialog is none
+  expect screen.app.object?.title(screen.app.catalog.value) == "Mirach" and screen.stack.is_empty()
 }
 
 test "a search that finds nothing says so, and changes nothing" {
@@ -241,8 +245,9 @@ test "a word narrows the list to just the seats that it's true of" {
     }
   }
 
-  expect screen.seat_rows.value.map(row => row.seat) == wanted
-  for row in screen.seat_rows.value {
+  [:seats(list)] = screen.stack else panic("the list is open")
+  expect list.rows.value.map(row => row.seat) == wanted
+  for row in list.rows.value {
     sight = screen.app.sights()[row.seat]
     expect row.summary.starts_with("{mark_for(sight)} {sight.category.name}")
     expect row.summary.ends_with(" comfortable") == (sight.trouble is none)
@@ -459,7 +464,8 @@ test "Boötes isn't comfortable while Arcturus is down, though its rows differ i
   var screen = Screen(app_with(catalog))
   listed = type_keys(edit screen, ">>[[[[[[[[[/{each("boötes", "bootes", "BOOTES")}")
   expect listed.starts_with("2027-01-07 23:00") and listed.contains("front NE 45°")
-  expect screen.matches.value == [:constellation(0)] and listed.contains("│Boötes ")
+  expect screen.stack is [:search(list)] and list.matches.value == [:constellation(0)]
+  expect listed.contains("│Boötes ")
   expect counts_on(type_keys(edit screen, "\r")) == [92, 0, 0, 0]
   expect audience.total(screen.app.sights()).comfortable == 0
 }
@@ -472,7 +478,8 @@ test "Canis Major is judged whole, though its rows differ in their spaces" {
   )
   var screen = Screen(app_with(catalog))
   listed = type_keys(edit screen, "/{each("canis major", "canis  major")}")
-  expect screen.matches.value == [:constellation(0)] and listed.contains("│Canis Major ")
+  expect screen.stack is [:search(list)] and list.matches.value == [:constellation(0)]
+  expect listed.contains("│Canis Major ")
   shown = type_keys(edit screen, "\r")
   expect counts_on(shown) == [73, 0, 0, 19] and total_on(shown) == 6
 
@@ -573,6 +580,12 @@ test "the tour's list shows each stop's front, and all of a row fits when it scr
   expect listed[4].starts_with("Orion S 180° 21:00 90 2 0 0 64")
 }
 
+test "stops that differ in just their time, place or front each have their own row" {
+  change = each(">", "p20N 0E\r", "p51.48N 40E\r", "]")
+  alone = ["", change].map(keys => dialog_after("/sirius\r{keys}mo")[1])
+  expect alone[0] != alone[1] and dialog_after("/sirius\rm{change}mo")[1..3] == alone
+}
+
 test "the rows of the open list follow the stops as they're moved and removed" {
   moved = "/rigel\rm/sirius\rm/andromeda galaxy\rmo["
   rows: List<Text> = [
@@ -614,7 +627,7 @@ test "Enter accepts the plan, and each stop then has the count that was offered"
   chart_before = type_keys(edit screen, "nn")
   listed = dialog_lines(type_keys(edit screen, "o{down}f\r", (80, 24)))
   expect listed[2].starts_with("Sirius SSE 150° 21:00") and listed[2].ends_with(" 89")
-  expect screen.dialog == :tour and screen.selected == 2
+  expect screen.stack is [:tour(list)] and list.selected == 2
   again = dialog_lines(type_keys(edit screen, "f", (80, 24)))
   expect again[..2] == ["Turns: 1 → 1", "Nothing would change."]
   expect type_keys(edit screen, "\r{escape}") == chart_before
@@ -697,7 +710,7 @@ test "Enter accepts the plan that's on the screen, and the chart keeps its front
     expect listed[i + 1].contains(" {front}° 21:00")
   }
 
-  expect screen.dialog == :tour and screen.selected == 1
+  expect screen.stack is [:tour(list)] and list.selected == 1
   expect dialog_lines(type_keys(edit screen, "f{switches}"))[1] == "Nothing would change."
   expect type_keys(edit screen, "\r{escape}") == chart_before
 }
