@@ -8,7 +8,7 @@ import ./samples
 import ./search
 import ./setting { Setting }
 import ./sky { Place }
-import ./theater { Dome, Theater }
+import ./theater { Dome, Neck, Theater }
 import ./tour { Stop, Tour }
 
 pub fn between(edit rng: random.Rng, low: F64, high: F64) -> F64 {
@@ -98,4 +98,10 @@ pub fn listed_at(app: App, point: Vector) -> Text {
 pub fn middle_of(chart: Str, size: (Int, Int)) -> Char? {
   (columns, rows) = size
   (try chart.lines().get(rows / 2)).char_list().get(columns / 2)
+}
+
+// With this much freedom, some seats are comfortable with an object overhead or behind.
+pub fn supple_app() -> App {
+  neck = Neck { turn: 140.0, up: 55.0, down: 30.0 }
+  app_with(dome: Dome { ..sample_dome(), neck })
 }

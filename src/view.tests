@@ -2,30 +2,17 @@
 import unicode
 import ./audience
 import ./helpers {
-  app_with, eight_stops, middle_of, mixed_bootes, sample_app, sample_catalog, sample_dome,
-  six_stops, touring, uneven_stops,
+  app_with, eight_stops, mixed_bootes, sample_app, sample_catalog, sample_dome, six_stops,
+  supple_app, touring, uneven_stops,
+}
+import ./screen_helpers {
+  centered_on, counts_on, dialog_after, dialog_lines, down, escape, mark_for, screen_after,
+  status_after, total_on, type_keys, up,
 }
 import ./search { Object }
-import ./sightline { Sight }
-import ./theater { Dome, Neck, Theater }
+import ./theater { Dome }
 import ./tour { Stop }
 import ./tour_file
-
-const up = "\x1b[A"
-const escape = "\x1b"
-const down = "\x1b[B"
-
-// Returns the text on the screen after these keys are typed.
-fn type_keys(edit screen: Screen, keys: Str, size: (Int, Int) = (120, 40)) -> Text {
-  var session = ui.Session.new(size)
-  session.send_keys(keys, uses_alt: false)
-  session.render((edit provider) => with ui.View = edit provider { screen.show() }).text()
-}
-
-fn screen_after(keys: Str, size: (Int, Int) = (120, 40)) -> Text {
-  var screen = Screen(sample_app())
-  type_keys(edit screen, keys, size)
-}
 
 test "it opens on the whole dome, with the brightest stars named" {
   screen = screen_after("")
@@ -42,8 +29,6 @@ test "the arrows pan, and 0 goes back" {
   expect screen_after(down) != screen_after("")
   expect screen_after("++{down}{down}{up}0") == screen_after("")
 }
-
-fn status_after(keys: Str) -> Text { screen_after(keys).lines()[0] }
 
 test "keys step the time and turn the sky" {
   expect status_after("").starts_with("2027-01-07 21:00 UTC  51.48°N 0.00°E  front S 180°")
@@ -95,15 +80,6 @@ test "a search lists what matches, and Enter chooses the selected one" {
 test "a search that finds nothing says so, and changes nothing" {
   expect screen_after("/xyzzy\r").contains("Nothing matches.")
   expect screen_after("/xyzzy\r{escape}") == screen_after("")
-}
-
-// On a screen of 80 by 24, the chart has this much, below the status line and left of the panel.
-const chart_columns = 47
-const chart_rows = 22
-
-// The character in the middle of that chart.
-fn centered_on(shown: Str) -> Char? {
-  middle_of(try shown.cut('\n').1, (chart_columns, chart_rows))
 }
 
 test "each of the sample's names finds its own object, and puts it in the middle" {
@@ -159,81 +135,6 @@ test "whatever she does, the object stays in the middle until she pans away" (st
 
 test "that goes for any two steps" { check_following([each(Step.all), each(Step.all)]) }
 
-// Returns the number of seats on each of the panel's four lines of counts.
-fn counts_on(screen: Str) -> List<Int> {
-  ["△ ahead", "○ overhead", "▽ behind", "× hidden"].filter_map(title => {
-    (try (try screen.cut_text(title).1).words().first()).to_int()
-  })
-}
-
-// With this much freedom, some seats are comfortable with an object overhead or behind.
-fn supple_app() -> App {
-  neck = Neck { turn: 140.0, up: 55.0, down: 30.0 }
-  app_with(dome: Dome { ..sample_dome(), neck })
-}
-
-// The marks that README.md gives.
-fn mark_for(sight: Sight) -> Char {
-  (solid, hollow): (Char, Char) = match sight.category {
-    :ahead => ('▲', '△')
-    :overhead => ('●', '○')
-    :behind => ('▼', '▽')
-    :hidden => ('×', '×')
-  }
-
-  if sight.trouble is none { solid } else { hollow }
-}
-
-fn numbers_in(line: Str) -> List<Int> { line.words().filter_map(word => word.to_int()) }
-
-// Checks every number and mark that says how the audience sees the object, and returns the marks.
-fn check_verdicts_shown(app: App) -> List<Char> {
-  marks = app.sights().map(sight => mark_for(sight))
-  (seats, comfortable) = (
-    ["▲△", "●○", "▼▽", "×"].map(pair => marks.count(mark => pair.char_list().has(mark))),
-    ["▲", "●", "▼", ""].map(solid => marks.count(mark => "{mark}" == solid)),
-  )
-
-  var screen = Screen(app)
-  shown = type_keys(edit screen, "", (80, 24))
-  rows = shown.lines().map(line => {
-    line.char_list()[min(chart_columns, line.char_count())..].map(char => "{char}").join("")
-  })
-
-  expect counts_on(shown) == seats and seats.sum() == 92
-  for i in 0..4 { expect numbers_in(rows[4 + i]) == [seats[i], comfortable[i]] }
-  expect numbers_in(rows[8]) == [92, comfortable.sum()]
-
-  // The sample lists its seats in the order that the plan is read in.
-  expect rows[13].contains("─ front ─")
-  expect rows[14..23].join("").replace(" ", "").char_list() == marks
-  expect rows[10].contains("Seat {app.theater.seats[app.seat].name}  {marks[app.seat]}")
-  expect (rows[11].trim() == "comfortable") == (app.sights()[app.seat].trouble is none)
-
-  toured = type_keys(edit screen, "mo", (80, 24)).cut_text("hidden comfortable").1
-  expect numbers_in((toured else "").lines()[1]).last_items(5) == seats + [comfortable.sum()]
-  marks
-}
-
-test "each number and mark is the seats' own verdict" (pick: u16, hours: u8, seat: u8) {
-  var app = if each(false, true) { supple_app() } else { sample_app() }
-  everything = search.find(app.catalog.value, "")
-  app.choose(everything[pick % everything.size])
-  app.move_time(1h * Int(hours))
-  app.choose_seat(seat % 92)
-  _ = check_verdicts_shown(app)
-}
-
-test "that goes for all seven marks" {
-  var app = supple_app(), seen = Set<Char>()
-  for name in ["Orion", "Rigel", "Capella", "Polaris", "Regulus", "Deneb"] {
-    app.choose(search.find(app.catalog.value, name)[0])
-    seen.extend(check_verdicts_shown(app))
-  }
-
-  expect seen.size == 7
-}
-
 test "a word narrows the list to just the seats that it's true of" {
   var screen = Screen(supple_app())
   word = each("comfortable", "ahead", "overhead", "behind", "hidden")
@@ -252,20 +153,6 @@ test "a word narrows the list to just the seats that it's true of" {
     expect row.summary.starts_with("{mark_for(sight)} {sight.category.name}")
     expect row.summary.ends_with(" comfortable") == (sight.trouble is none)
   }
-}
-
-test "the panel says how far the head has to move" {
-  (name, seat, wanted) = each(
-    ("sirius", "A1", "head 48.7° left, 12.7° up"),
-    ("sirius", "C8", "head 45.2° left, 7.3° down"),
-    ("andromeda galaxy", "C8", "head 50.6° right, 53.3° up"),
-  )
-  expect screen_after("/{name}\rg{seat}\r", (80, 24)).contains(wanted)
-}
-
-test "a star that's down is hidden from every seat" {
-  screen = screen_after("/antares\r")
-  expect counts_on(screen) == [0, 0, 0, 92] and screen.contains("below the horizon")
 }
 
 test "seats are chosen on the plan, or by name" {
@@ -310,12 +197,6 @@ test "from a seat that lies flat, what's behind her head is at the top" {
   (facing, top) = each((0, "N"), (90, "E"), (180, "S"), (-90, "W"))
   expect top_from_seat(facing, 90, each("v-", "v-u")) == top
   expect top_from_seat(facing, 30, "v-{up.repeat(6)}u") == top
-}
-
-test "a constellation isn't comfortable with a tower across one of its lines" {
-  screen = screen_after("t2027-01-08 17:00\r/cetus\rgD3\rv")
-  expect screen.contains("⊗") and screen.contains("Seat D3  △ ahead")
-  expect screen.contains("partly blocked by speaker tower")
 }
 
 const three_stops = "/orion\rm/vega\r>>]m/sirius\rm"
@@ -489,18 +370,6 @@ test "Canis Major is judged whole, though its rows differ in their spaces" {
     expect stops.map(stop => stop.object.title(sky)) == ["Canis Major"]
   }
 }
-
-// The lines inside the dialog that's open, with single spaces between their words.
-fn dialog_lines(shown: Str) -> List<Text> {
-  shown.lines().filter_map(line => {
-    (try line.cut_text("│").1).cut_text("│").0.words().list().join(" ")
-  })
-}
-
-fn dialog_after(keys: Str) -> List<Text> { dialog_lines(screen_after(keys, (80, 24))) }
-
-// The panel's total of comfortable seats.
-fn total_on(shown: Str) -> Int? { numbers_in(shown.lines()[8]).last() }
 
 test "f lists the best skies, all within 80 by 24" {
   expect dialog_after("/cassiopeia\rf") == [
