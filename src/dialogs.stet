@@ -5,7 +5,9 @@ import extra/tui
 import ./app { App }
 import ./audience
 import ./best_skies { Sky }
-import ./input { Mistake }
+import ./dialogs/help
+import ./dialogs/match_list { MatchList }
+import ./dialogs/prompt { Prompt }
 import ./keyboard { is_typed }
 import ./one_front { Offer, Refusal }
 import ./palette { Ink }
@@ -67,7 +69,7 @@ fn floating(title: Str, width: Size, contents: fn()) {
 
 fn Dialog.show(edit self, edit app: App) -> Outcome {
   match edit self {
-    :help => show_help()
+    :help => help.show()
     :place(box) => box.ask_place(edit app)
     :time(box) => box.ask_time(edit app)
     :search(list) => list.show(edit app)
@@ -76,106 +78,6 @@ fn Dialog.show(edit self, edit app: App) -> Outcome {
     :tour(list) => list.show(edit app)
     :plan(list) => list.show(edit app)
   }
-}
-
-const key_guide = [
-  ("← ↑ ↓ →", "pan"),
-  ("+ -", "zoom in, out"),
-  ("/ c", "search for an object, center it again"),
-  ("u 0", "turn the view upright, show the whole dome"),
-  ("w a s d g", "move among the seats, list them"),
-  ("v", "view the dome from the seat, or leave it"),
-  (", . < >", "ten minutes back or on, an hour back or on"),
-  ("t p", "type a time, a place"),
-  ("[ ]", "turn the sky round the dome"),
-  ("f", "find the best times and fronts for the object"),
-  ("m o", "add the object to the tour, open the tour"),
-  ("o, then f", "plan the tour's fronts, for comfort with few turns"),
-  ("o, f, 1", "switch to a plan with one front and no turns, or back"),
-  ("n b", "go to the next stop, go back"),
-  ("q", "quit"),
-]
-
-fn show_help() -> Outcome {
-  for (keys, action) in key_guide {
-    ui.row(() => {
-      ui.label(keys, style: palette.style(:heading), width: :fixed(11))
-      ui.label(action)
-    })
-  }
-
-  if is_typed('?') or is_typed('q') or ui.is_pressed(:enter) { :close } else { :stay }
-}
-
-pub type Prompt { typed: Text = "", mistake: Mistake? = none }
-
-pub fn Prompt.new() -> Prompt { Prompt {} }
-
-fn Prompt.ask_place(edit self, edit app: App) -> Outcome {
-  @ask("40.7N 74W", text => app.set_place(setting.read_place(text)))
-}
-
-fn Prompt.ask_time(edit self, edit app: App) -> Outcome {
-  @ask("2027-01-07 21:30, or either part", text => {
-    app.set_time(setting.read_time(text, app.clocks.value, app.setting.time))
-  })
-}
-
-// Asks for a line of text, and stays open until `accept` takes it.
-fn Prompt.ask(edit self, example: Str, accept: fn(Str) fails Mistake) -> Outcome {
-  if ui.text_input("answer", edit @typed, placeholder: example) {
-    {
-      accept(@typed)
-      return :close
-    } catch e {
-      @mistake = e
-    }
-  }
-
-  if @mistake is some(mistake) { ui.text(mistake.message, style: palette.style(:warning)) }
-  :stay
-}
-
-// The state is copied for each key, and every star may match, so the matches are frozen.
-pub type MatchList {
-  typed: Text = "",
-  pub readonly matches: Frozen<List<Object>>,
-  selected: Size = 0,
-}
-
-pub fn MatchList.new(app: App, typed: Str = "") -> MatchList {
-  MatchList { typed, matches: Frozen.of(search.find(app.catalog.value, typed)) }
-}
-
-fn MatchList.show(edit self, edit app: App) -> Outcome {
-  is_entered = ui.text_input("name", edit @typed, placeholder: "a star, an id or a constellation")
-  if ui.has_changed("name", @typed) { self = MatchList(app, @typed) }
-  if @matches.value.is_empty() {
-    ui.label("Nothing matches.", style: palette.style(:warning))
-    return :stay
-  }
-
-  to_room = app.to_room()
-  @selected = ui.list(
-    "matches",
-    @matches.value.size,
-    @selected,
-    takes_focus: false,
-    height: :fixed(list_rows),
-    i => {
-      object = @matches.value[i]
-      angles = app.in_sky(to_room.apply(object.center(app.catalog.value)))
-      ui.row(gap: 1, () => {
-        ui.label(object.title(app.catalog.value), width: :fixed(20))
-        ui.label(object.description(app.catalog.value), width: :fixed(20))
-        ui.label(setting.position_text(angles))
-      })
-    },
-  )
-
-  if not is_entered { return :stay }
-  app.choose(@matches.value[@selected])
-  :close
 }
 
 // `summary` is how the seat sees the object, and is empty if there's none.

@@ -2,7 +2,9 @@
 import extra/term_ui as ui
 import ./app { App }
 import ./chart
-import ./dialogs { Dialog, MatchList, Prompt, SeatList, SkyList, TourList }
+import ./dialogs { Dialog, SeatList, SkyList, TourList }
+import ./dialogs/match_list { MatchList }
+import ./dialogs/prompt { Prompt }
 import ./fronts
 import ./keyboard { is_typed }
 import ./palette

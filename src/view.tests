@@ -1,17 +1,14 @@
 // A Session runs the view with no terminal.
 import unicode
-import ./audience
 import ./helpers {
-  app_with, eight_stops, mixed_bootes, sample_app, sample_catalog, sample_dome, six_stops,
-  supple_app, touring, uneven_stops,
+  app_with, eight_stops, sample_app, sample_dome, six_stops, supple_app, touring, uneven_stops,
 }
 import ./screen_helpers {
-  centered_on, counts_on, dialog_after, dialog_lines, down, escape, mark_for, screen_after,
-  status_after, total_on, type_keys, up,
+  centered_on, dialog_after, dialog_lines, down, escape, mark_for, screen_after, status_after,
+  total_on, type_keys, up,
 }
 import ./search
 import ./theater { Dome }
-import ./tour_file
 
 test "it opens on the whole dome, with the brightest stars named" {
   screen = screen_after("")
@@ -36,59 +33,8 @@ test "keys step the time and turn the sky" {
   expect screen_after("<>[]") == screen_after("")
 }
 
-test "a typed place and time change the sky" {
-  screen = screen_after("p33.87S 151.21E\rt2027-06-01 12:00\r")
-  expect screen.starts_with("2027-06-01 12:00 UTC  33.87°S 151.21°E")
-  expect screen.contains("Antares") and not screen.contains("Capella")
-}
-
-test "a mistake is explained, and Esc leaves everything as it was" {
-  expect screen_after("p95 0\r").contains("a latitude is from -90 to 90")
-  expect screen_after("pq+0\r{escape}") == screen_after("")
-}
-
-test "what was typed and refused in one box doesn't carry over to the next" {
-  refused = "p95 0\r{escape}"
-  expect dialog_after("{refused}t") == ["2027-01-07 21:30, or either part"]
-  expect status_after("{refused}t22:00\r").starts_with("2027-01-07 22:00 UTC  51.48°N 0.00°E")
-}
-
 test "time stops at the end of the calendar" {
   expect status_after("t9998-12-31 23:30\r>").starts_with("9998-12-31 23:30")
-}
-
-test "? lists the keys" { expect screen_after("?").contains("turn the sky") }
-
-test "?, q and Enter each close the help, and leave the screen as it was" {
-  expect screen_after("?{each("?", "q", "\r")}", (80, 24)) == screen_after("", (80, 24))
-}
-
-test "the help explains both uses of f" {
-  help = dialog_after("?")
-  expect help.has("f find the best times and fronts for the object")
-  expect help.has("o, then f plan the tour's fronts, for comfort with few turns")
-}
-
-test "a search lists what matches, and Enter chooses the selected one" {
-  expect screen_after("/siri").contains("alf-CMa, mag -1.5    SE 141°, 14° up")
-  var screen = Screen(sample_app())
-  _ = type_keys(edit screen, "/mira{down}\r")
-  expect screen.app.object?.title(screen.app.catalog.value) == "Mirach" and screen.stack.is_empty()
-}
-
-test "a search that finds nothing says so, and changes nothing" {
-  expect screen_after("/xyzzy\r").contains("Nothing matches.")
-  expect screen_after("/xyzzy\r{escape}") == screen_after("")
-}
-
-test "each of the sample's names finds its own object, and puts it in the middle" {
-  set_time_limit(120s)
-  var screen = Screen(sample_app())
-  sky = screen.app.catalog.value
-  for object in search.find(sky, "") {
-    shown = type_keys(edit screen, "/{object.title(sky)}\r", (80, 24))
-    expect screen.app.object == object and centered_on(shown) == '◎'
-  }
 }
 
 // `follows` is whether the object is followed afterward, or none if that stays as it was.
@@ -213,38 +159,6 @@ test "no keys make it panic, on a screen of any size" (keys: List<u8>, columns: 
   }
 
   _ = type_keys(edit screen, typed, (columns % 100, rows % 40))
-}
-
-test "Boötes isn't comfortable while Arcturus is down, though its rows differ in an accent" {
-  var catalog = sample_catalog()
-  catalog.read_lines(mixed_bootes)
-  var screen = Screen(app_with(catalog))
-  listed = type_keys(edit screen, ">>[[[[[[[[[/{each("boötes", "bootes", "BOOTES")}")
-  expect listed.starts_with("2027-01-07 23:00") and listed.contains("front NE 45°")
-  expect screen.stack is [:search(list)] and list.matches.value == [:constellation(0)]
-  expect listed.contains("│Boötes ")
-  expect counts_on(type_keys(edit screen, "\r")) == [92, 0, 0, 0]
-  expect audience.total(screen.app.sights()).comfortable == 0
-}
-
-test "Canis Major is judged whole, though its rows differ in their spaces" {
-  second = each("Canis  Major", "Canis\tMajor", "Canis Major\u{200b}")
-  var catalog = sample_catalog()
-  catalog.read_lines(
-    "constellation,stars\nCanis Major,alf-CMa bet-CMa\n{second},alf-CMa del-CMa eps-CMa\n"
-  )
-  var screen = Screen(app_with(catalog))
-  listed = type_keys(edit screen, "/{each("canis major", "canis  major")}")
-  expect screen.stack is [:search(list)] and list.matches.value == [:constellation(0)]
-  expect listed.contains("│Canis Major ")
-  shown = type_keys(edit screen, "\r")
-  expect counts_on(shown) == [73, 0, 0, 19] and total_on(shown) == 6
-
-  saved = tour_file.write(touring("Canis Major").tour.stops, sample_catalog())
-  for sky in [catalog, sample_catalog()] {
-    stops = tour_file.read(saved.replace("Canis Major", "Canis  Major"), sky)
-    expect stops.map(stop => stop.object.title(sky)) == ["Canis Major"]
-  }
 }
 
 test "f lists the best skies, all within 80 by 24" {
@@ -414,10 +328,6 @@ test "a long plan scrolls, under its turns" {
 test "with no stops, f says so" {
   expect dialog_after("of\r")[0].starts_with("No stops to plan.")
   expect screen_after("of\r{escape}") == screen_after("o")
-}
-
-test "the help explains 1" {
-  expect dialog_after("?").has("o, f, 1 switch to a plan with one front and no turns, or back")
 }
 
 test "1 switches to a one-front plan and back, all within 80 by 24" {
