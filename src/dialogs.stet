@@ -1,17 +1,16 @@
 // The dialogs that open over the chart. Each holds its own state, which lasts while it's open.
-import unicode
 import extra/term_ui as ui
 import extra/tui
 import ./app { App }
 import ./audience
-import ./best_skies { Sky }
 import ./dialogs/help
 import ./dialogs/match_list { MatchList }
 import ./dialogs/prompt { Prompt }
+import ./dialogs/seat_list { SeatList }
+import ./dialogs/sky_list { SkyList }
 import ./keyboard { is_typed }
 import ./one_front { Offer, Refusal }
-import ./palette { Ink }
-import ./panel
+import ./palette
 import ./search { Object }
 import ./setting { Setting }
 import ./sightline { Category }
@@ -78,112 +77,6 @@ fn Dialog.show(edit self, edit app: App) -> Outcome {
     :tour(list) => list.show(edit app)
     :plan(list) => list.show(edit app)
   }
-}
-
-// `summary` is how the seat sees the object, and is empty if there's none.
-pub data SeatRow { seat: Size, summary: Text, ink: Ink }
-
-pub type SeatList { typed: Text = "", pub readonly rows: Frozen<List<SeatRow>>, selected: Size }
-
-pub fn SeatList.new(app: App) -> SeatList {
-  SeatList { rows: Frozen.of(seat_rows(app, "")), selected: app.seat }
-}
-
-// Lists the seats whose name's key begins with `wanted`, or whose category is that.
-fn seat_rows(app: App, wanted: Str) -> List<SeatRow> {
-  sights = app.sights()
-  var rows = List<SeatRow>()
-  for i, seat in app.theater.seats {
-    sight = sights.get(i)
-    is_in_group = sight is some(seen)
-      and (seen.category.name == wanted or (seen.is_comfortable() and wanted == "comfortable"))
-    if not (is_in_group or unicode.name_key(seat.name).starts_with(wanted)) { continue }
-    rows.push(match sight {
-      some(seen) => SeatRow {
-        seat: i,
-        summary: "{panel.category_text(seen).pad_end(12)}{panel.verdict(seen, app.theater.dome)}",
-        ink: panel.sight_ink(seen),
-      }
-      none => SeatRow { seat: i, summary: "", ink: :text }
-    })
-  }
-
-  rows
-}
-
-// Lists what's typed, with the cursor on the seat that has that whole name, if there's one.
-fn SeatList.narrow(edit self, app: App) {
-  wanted = unicode.name_key(@typed)
-  rows = seat_rows(app, wanted)
-  exact = rows.find_where(row => unicode.name_key(app.theater.seats[row.seat].name) == wanted)
-  (@rows, @selected) = (Frozen.of(rows), exact else 0)
-}
-
-fn SeatList.show(edit self, edit app: App) -> Outcome {
-  is_entered = ui.text_input("seat", edit @typed, placeholder: "a seat, a category, or comfortable")
-  if ui.has_changed("seat", @typed) { @narrow(app) }
-  rows = @rows.value
-  if rows.is_empty() {
-    ui.label("No seat matches.", style: palette.style(:warning))
-    return :stay
-  }
-
-  @selected = ui.list(
-    "seats",
-    rows.size,
-    @selected,
-    takes_focus: false,
-    height: :fixed(list_rows),
-    i => ui.row(gap: 1, () => {
-      ui.label(app.theater.seats[rows[i].seat].name, width: :fixed(12))
-      ui.label(rows[i].summary, style: palette.style(rows[i].ink))
-    }),
-  )
-
-  if not is_entered { return :stay }
-  app.choose_seat(rows[@selected].seat)
-  :close
-}
-
-// `skies` is empty if no object is chosen.
-pub type SkyList { skies: List<Sky> = [], selected: Size = 0 }
-
-pub fn SkyList.new(app: App) -> SkyList {
-  skies = best_skies.find(app, app.object else return SkyList {})
-  SkyList { selected: best_skies.suggested(skies), skies }
-}
-
-fn sky_line(time: Str, front: Str, count: Str) -> Text {
-  "{time.pad_end(25)}{front.pad_end(8)}{count.pad_start(13)}"
-}
-
-fn SkyList.show(edit self, edit app: App) -> Outcome {
-  object = app.object else {
-    ui.text("No object is chosen. Close this, and press / to search for one.")
-    return :stay
-  }
-
-  ui.label(object.title(app.catalog.value), style: palette.style(:chosen))
-  if not @skies.any(sky => sky.is_worth_showing()) {
-    ui.label("No dark time has a comfortable seat.", style: palette.style(:warning))
-  }
-
-  ui.label(sky_line("time", "front", "comfortable"), style: palette.style(:muted))
-  @selected = ui.list("skies", @skies.size, @selected, height: :at_most(@skies.size), i => {
-    sky = @skies[i]
-    line = sky_line(
-      setting.time_text(sky.setting.time, app.clocks.value),
-      setting.azimuth_text(sky.setting.front),
-      "{sky.count}",
-    )
-    ui.label(if sky.is_dark { line } else { "{line}  not dark" })
-  })
-
-  ui.label("Enter go there", style: palette.style(:muted))
-
-  if not ui.is_pressed(:enter) { return :stay }
-  app.go_to(@skies[@selected].setting)
-  :close
 }
 
 // The list is drawn from the tour itself. Counting a stop's seats is too slow to do at every key,

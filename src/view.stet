@@ -2,9 +2,11 @@
 import extra/term_ui as ui
 import ./app { App }
 import ./chart
-import ./dialogs { Dialog, SeatList, SkyList, TourList }
+import ./dialogs { Dialog, TourList }
 import ./dialogs/match_list { MatchList }
 import ./dialogs/prompt { Prompt }
+import ./dialogs/seat_list { SeatList }
+import ./dialogs/sky_list { SkyList }
 import ./fronts
 import ./keyboard { is_typed }
 import ./palette

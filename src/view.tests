@@ -1,13 +1,12 @@
 // A Session runs the view with no terminal.
 import unicode
 import ./helpers {
-  app_with, eight_stops, sample_app, sample_dome, six_stops, supple_app, touring, uneven_stops,
+  app_with, eight_stops, sample_app, sample_dome, six_stops, touring, uneven_stops,
 }
 import ./screen_helpers {
-  centered_on, dialog_after, dialog_lines, down, escape, mark_for, screen_after, status_after,
-  total_on, type_keys, up,
+  centered_on, dialog_after, dialog_lines, down, escape, screen_after, status_after, total_on,
+  type_keys, up,
 }
-import ./search
 import ./theater { Dome }
 
 test "it opens on the whole dome, with the brightest stars named" {
@@ -80,46 +79,6 @@ test "whatever she does, the object stays in the middle until she pans away" (st
 
 test "that goes for any two steps" { check_following([each(Step.all), each(Step.all)]) }
 
-test "a word narrows the list to just the seats that it's true of" {
-  var screen = Screen(supple_app())
-  word = each("comfortable", "ahead", "overhead", "behind", "hidden")
-  _ = type_keys(edit screen, "/{each("rigel", "capella", "polaris")}\rg{word}")
-  var wanted = List<Size>()
-  for i, sight in screen.app.sights() {
-    if sight.category.name == word or (word == "comfortable" and sight.trouble is none) {
-      wanted.push(i)
-    }
-  }
-
-  [:seats(list)] = screen.stack else panic("the list is open")
-  expect list.rows.value.map(row => row.seat) == wanted
-  for row in list.rows.value {
-    sight = screen.app.sights()[row.seat]
-    expect row.summary.starts_with("{mark_for(sight)} {sight.category.name}")
-    expect row.summary.ends_with(" comfortable") == (sight.trouble is none)
-  }
-}
-
-test "seats are chosen on the plan, or by name" {
-  expect screen_after("").contains("Seat A1")
-  expect screen_after("ddsa").contains("Seat B4")
-  expect screen_after("ge1\r").contains("Seat E1")
-  expect screen_after("ddg\r").contains("Seat A3")
-  expect screen_after("gz9\r").contains("No seat matches.")
-}
-
-test "the seat whose whole name is typed is selected, though another is listed first" {
-  var screen = Screen(app_with(seats: "seat,x,y,z\nA10,-1,2,-1.5\nA1,1,2,-1.5\n"))
-  expect dialog_lines(type_keys(edit screen, "ga1", (80, 24)))[..4] == ["a1", "A10", "A1", ""]
-  _ = type_keys(edit screen, "\r")
-  expect screen.app.theater.seats[screen.app.seat].name == "A1"
-}
-
-test "the list of seats can be narrowed to a category" {
-  screen = screen_after("/rigel\rghidden")
-  expect screen.contains("blocked by star ball") and not screen.contains("too ")
-}
-
 test "from a seat, an obstruction hides the stars behind it" {
   clear = screen_after("/orion\rgC8\rv")
   expect clear.contains("from C8") and clear.contains("Rigel")
@@ -159,76 +118,6 @@ test "no keys make it panic, on a screen of any size" (keys: List<u8>, columns: 
   }
 
   _ = type_keys(edit screen, typed, (columns % 100, rows % 40))
-}
-
-test "f lists the best skies, all within 80 by 24" {
-  expect dialog_after("/cassiopeia\rf") == [
-    "Cassiopeia",
-    "time front comfortable",
-    "2027-01-07 15:00 UTC ENE 60° 59 not dark",
-    "2027-01-07 16:00 UTC NE 45° 42 not dark",
-    "2027-01-07 17:00 UTC NNE 15° 26 not dark",
-    "2027-01-07 18:00 UTC NNW 345° 25",
-    "2027-01-07 19:00 UTC NNW 330° 38",
-    "2027-01-07 20:00 UTC NW 315° 51",
-    "2027-01-07 21:00 UTC NW 315° 64",
-    "2027-01-07 22:00 UTC NW 315° 77",
-    "2027-01-07 23:00 UTC WNW 300° 84",
-    "2027-01-08 00:00 UTC NW 315° 89",
-    "2027-01-08 01:00 UTC NNW 330° 88",
-    "2027-01-08 02:00 UTC NNW 330° 87",
-    "2027-01-08 03:00 UTC NNW 345° 86",
-    "Enter go there",
-  ]
-}
-
-test "Enter goes to the best dark sky, and centers the object, from a seat too" {
-  var screen = Screen(sample_app())
-  _ = type_keys(edit screen, "/cassiopeia\rm{each("", "v", "0")}{each("", up)}")
-  (tour, is_seated) = (screen.app.tour, screen.app.is_seated)
-  shown = type_keys(edit screen, "f\r", (80, 24))
-  expect shown.starts_with("2027-01-08 00:00 UTC  51.48°N 0.00°E  front NW 315°")
-  expect centered_on(shown) == '◎' and total_on(shown) == 89
-  expect screen.app.tour == tour and screen.app.is_seated == is_seated
-  expect status_after("/sirius\rf\r") == status_after("/sirius\r<[[[")
-}
-
-test "Esc closes the best skies with nothing changed" {
-  shown = screen_after("/cassiopeia\rf{down}]>m{escape}")
-  expect shown == screen_after("/cassiopeia\r") and total_on(shown) == 0
-}
-
-test "it says when no dark time has a comfortable seat, and she can still go to a light one" {
-  midsummer = "t2027-06-21\r/sirius\rf"
-  listed = dialog_after(midsummer)
-  expect listed[1] == "No dark time has a comfortable seat." and listed.size == 17
-  expect listed.has("2027-06-21 16:00 UTC SW 225° 90 not dark")
-  expect status_after("{midsummer}\r").starts_with("2027-06-21 21:00")
-  shown = screen_after("{midsummer}{up.repeat(5)}\r")
-  expect shown.starts_with("2027-06-21 16:00") and shown.contains("front SW 225°")
-  expect total_on(shown) == 90
-}
-
-test "each of the best skies is what the panel shows when she goes there" (
-  pick: u8,
-  hours: u8,
-  row: u8,
-) {
-  var app = sample_app()
-  app.choose(search.find(app.catalog.value, "")[pick])
-  app.move_time(1h * Int(hours))
-  app.turn_sky(0.3)
-  var screen = Screen(app)
-  listed = dialog_lines(type_keys(edit screen, "f", (80, 24))).filter(line => line.contains("UTC"))
-  offer = listed[row % 13].words().list()
-  shown = type_keys(edit screen, "\x1b[H{down.repeat(row % 13)}\r", (80, 24))
-  expect shown.starts_with("{offer[..3].join(" ")}  51.48°N 0.00°E  front {offer[3]} {offer[4]}")
-  expect total_on(shown) == offer[5].to_int()
-}
-
-test "with no object, f says so" {
-  expect dialog_after("f\r")[0].starts_with("No object is chosen.")
-  expect screen_after("f\r{escape}") == screen_after("")
 }
 
 test "the tour's list shows each stop's front, and all of a row fits when it scrolls" {
