@@ -2,11 +2,12 @@
 import extra/term_ui as ui
 import ./app { App }
 import ./chart
-import ./dialogs { Dialog, TourList }
+import ./dialogs { Dialog }
 import ./dialogs/match_list { MatchList }
 import ./dialogs/prompt { Prompt }
 import ./dialogs/seat_list { SeatList }
 import ./dialogs/sky_list { SkyList }
+import ./dialogs/tour_list { TourList }
 import ./fronts
 import ./keyboard { is_typed }
 import ./palette
