@@ -10,6 +10,7 @@ import ./setting { Setting }
 import ./sky { Place }
 import ./theater { Dome, Neck, Theater }
 import ./tour { Stop, Tour }
+import ./tour_file
 
 pub fn between(edit rng: random.Rng, low: F64, high: F64) -> F64 {
   low + (high - low) * rng.float()
@@ -105,3 +106,6 @@ pub fn supple_app() -> App {
   neck = Neck { turn: 140.0, up: 55.0, down: 30.0 }
   app_with(dome: Dome { ..sample_dome(), neck })
 }
+
+// What a tour's file should hold.
+pub fn saved_text(app: App) -> Text { tour_file.write(app.tour.stops, app.catalog.value) }

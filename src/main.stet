@@ -13,10 +13,10 @@ import ./app { App }
 import ./catalog { Catalog }
 import ./input { Mistake }
 import ./samples
+import ./saving { Saver }
 import ./setting { Setting }
 import ./theater { Dome, Theater }
-import ./tour { Stop, Tour }
-import ./tour_file
+import ./tour { Tour }
 import ./view { Screen }
 
 // The time of day that the chart opens on, unless another is given.
@@ -39,21 +39,8 @@ Options is cli.Cli
 // How long the program has to finish after a signal such as SIGTERM.
 const time_to_stop = 5s
 
-// How long the screen may wait while another run saves the tour.
-const time_for_turn = 2s
-
-// `tried` is the tour as it was loaded, or as it was at the last attempt to save it. `own_texts` is
-// what the file may hold if nobody else has changed it. A save that fails may still have happened,
-// so there can be several. `has_changed` stays true even if she changes the tour back.
-data State {
-  screen: Screen,
-  tried: List<Stop>,
-  own_texts: List<Text>,
-  has_changed: Bool = false,
-  is_saved: Bool = true,
-}
-
-data ChangedElsewhere {}
+// There's no saver unless the tour has a file.
+data State { screen: Screen, saver: Saver? }
 
 fn mistake_in(file: cli.File?, mistake: Mistake) -> Mistake {
   source = if file is some(given) { given.path().display() } else { "the sample" }
@@ -81,65 +68,18 @@ fn load(options: Options) -> State {
   place = if options.place is some(text) { setting.read_place(text) } else { dome.place }
   tonight = setting.read_time(evening, clocks, Clock.now())
   time = setting.read_time(options.time, clocks, tonight)
-  no_tour = tour_file.write([], catalog)
-  (stops, tour_as_read) = read_with(
-    options.tour,
-    no_tour,
-    text => (tour_file.read(text, catalog), "{text}"),
-  ) catch io.Error { reason: :missing, .. } {
-    ([], no_tour)
-  }
-
   var app = App(catalog, theater, clocks, Setting { place, time, front: dome.front })
+  file = options.tour else return State { screen: Screen(app), saver: none }
+  (stops, saver) = saving.open(file.path(), app.catalog.value) catch Mistake(mistake) {
+    fail mistake_in(file, mistake)
+  }
+
   app.tour = Tour(stops)
-  State { screen: Screen(app), tried: stops, own_texts: [tour_as_read] }
-}
-
-fn tour_text(app: App) -> Text { tour_file.write(app.tour.stops, app.catalog.value) }
-
-fn save_tour(edit state: State, path: Path) {
-  text = tour_text(state.screen.app)
-  (state.tried, state.has_changed, state.is_saved) = (state.screen.app.tour.stops, true, false)
-  io.update(path, wait: time_for_turn, found => {
-    if found is some(bytes)
-        and bytes != text.bytes
-        and not state.own_texts.any(own => own.bytes == bytes) {
-      fail ChangedElsewhere {}
-    }
-
-    // A text becomes her own only here, where it may reach the file.
-    _ = state.own_texts.push_unique(text)
-    copy text.bytes
-  }) catch e {
-    state.screen.warning = match e {
-      ChangedElsewhere(_) =>
-        "The tour isn't saved: its file was changed elsewhere. Quitting prints it."
-      io.Error(problem) => "The tour isn't saved: {problem}"
-    }
-
-    return
-  }
-
-  (state.is_saved, state.own_texts, state.screen.warning) = (true, [text], "")
-}
-
-// Makes sure that her work outlives the program, by printing it if it isn't in a file. Returns
-// false if it should have been.
-fn keep_tour(edit state: State, file: Path?) -> Bool {
-  path = file else {
-    if not state.screen.app.tour.stops.is_empty() { Console.print(tour_text(state.screen.app)) }
-    return true
-  }
-
-  // Even after a good save, the file may have been deleted or replaced since.
-  if state.has_changed or state.screen.app.tour.stops != state.tried { save_tour(edit state, path) }
-
-  if not state.is_saved { Console.print(tour_text(state.screen.app)) }
-  state.is_saved
+  State { screen: Screen(app), saver }
 }
 
 // Takes over the terminal, runs the view until it ends, and then puts the terminal back.
-fn run_on_screen(edit state: State, tour_path: Path?) -> ui.Ending {
+fn run_on_screen(edit state: State) -> ui.Ending {
   options = ui.Options {
     theme: ui.Theme { focus: tui.Style { bold: true } },
     uses_mouse: false,
@@ -148,10 +88,8 @@ fn run_on_screen(edit state: State, tour_path: Path?) -> ui.Ending {
 
   (ending, received) = terminal.full_screen(time_to_stop, screen => with ScreenIo = screen.io() {
     ui.run(edit state, options, (edit draft, edit provider) => with ui.View = edit provider {
-      draft.screen.show()
-      if tour_path is some(path) and draft.screen.app.tour.stops != draft.tried {
-        save_tour(edit draft, path)
-      }
+      draft.screen.show(draft.saver?.warning())
+      if edit draft.saver is some(saver) { saver.save_if_changed(draft.screen.app) }
     })
   })
 
@@ -169,13 +107,12 @@ fn main() -> u8 {
     }
   }
 
-  tour_path = options.tour?.path()
-  ending = run_on_screen(edit state, tour_path) catch e {
-    _ = keep_tour(edit state, tour_path)
+  ending = run_on_screen(edit state) catch e {
+    _ = saving.finish(state.saver, state.screen.app)
     return io.report(1, "sightline: can't use the terminal: {e}")
   }
 
-  if not keep_tour(edit state, tour_path) {
+  if not saving.finish(state.saver, state.screen.app) {
     return io.report(1, "sightline: the tour couldn't be saved, so it's printed above")
   }
 

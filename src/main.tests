@@ -1,18 +1,19 @@
 // These tests run the real main on a fake terminal. Time is simulated, so waiting takes no time.
 import json
 import random
-import sim
 import sockets { FakeSignals }
 import system { FakeDisk, FakeEnv, FakeLog, FakeStdin, FakeStdout }
 import tasks
 import unix { FakeTerminal }
 import ./geometry { Vector, vector }
 import ./helpers {
-  any_direction, between, eight_stops, six_stops, stray_quote, touring, uneven_stops,
+  any_direction, between, eight_stops, saved_text, six_stops, stray_quote, touring, uneven_stops,
 }
 import ./obstruction { Cuboid, Cylinder, Obstruction, Shape, Sphere }
 import ./panel
 import ./search
+import ./tour { Stop }
+import ./tour_file
 
 with Env = FakeEnv.new(),
   Fs, Disk = FakeDisk.new(),
@@ -348,7 +349,7 @@ test "a save that failed is tried again at the next change, and not at the next 
     _ = tasks.sleep(2s)
     expect bottom_line().starts_with("The tour isn't saved") and not io.exists("later/show.json")
     _ = tasks.sleep(2s)
-    expect io.read_text("later/show.json") == tour_text(touring("Orion, Sirius"))
+    expect io.read_text("later/show.json") == saved_text(touring("Orion, Sirius"))
     expect bottom_line().starts_with("? help") and bottom_line().ends_with("2/2")
   })
 
@@ -360,20 +361,6 @@ test "a file that isn't a tour is refused, and left alone" {
   io.save("dome.json", samples.dome)
   expect refusal(["--tour", "dome.json"]).starts_with("sightline: dome.json: ")
   expect io.read_text("dome.json") == samples.dome
-}
-
-test "whatever fails, the file holds the old tour or the new one" {
-  app = helpers.sample_app()
-  stop = Stop { object: :star(0), setting: app.setting }
-  before = tour_file.write([stop], app.catalog.value)
-  Fs.files["show.json"] = copy before.bytes
-  var changed = copy app
-  changed.tour = Tour([stop, stop])
-  var state = State { tried: [stop], own_texts: [before], screen: Screen(changed) }
-  simulate(() => save_tour(edit state, "show.json"))
-  Disk.restart(Sim.below(9))
-  held = Fs.files.get("show.json") else panic("the file is gone")
-  expect held == tour_text(changed).bytes or (held == before.bytes and not state.is_saved)
 }
 
 // Runs the program on show.json. `text` is saved there by someone else, `delay` after it starts.
@@ -403,7 +390,7 @@ test "a tour with no stops, saved where she found no file, isn't taken for someo
   run_as_written()
   Stdin.after(2s, "/vega\rm")
   Stdin.after(3s, "q")
-  code = run_beside_writer(tour_text(helpers.sample_app()), 1s)
+  code = run_beside_writer(saved_text(helpers.sample_app()), 1s)
   expect code == 0 and io.read_text("show.json").contains("alf-Lyr")
 }
 
@@ -464,7 +451,7 @@ test "quitting saves her tour once more, whatever became of its file" {
     }
   })
 
-  (orion, both) = (tour_text(touring("Orion")), tour_text(touring("Orion, Sirius")))
+  (orion, both) = (saved_text(touring("Orion")), saved_text(touring("Orion, Sirius")))
   if meddling == :puts_back {
     expect code == 1 and io.read_text("show.json") == orion and Stdout.out.contains(both)
   } else {
@@ -559,125 +546,10 @@ test "a tour that's been changed back counts as changed, and one that's stepped 
   check_ending(hers + [each(Event.they_delete, :they_save, :they_restore)], each(Exit.all))
 }
 
-// A run that has found no tour in its file, and has added a stop for this star.
-fn run_with_stop(star: Size) -> State {
-  var app = helpers.sample_app()
-  app.choose(:star(star))
-  app.add_stop()
-  State { screen: Screen(app), tried: [], own_texts: [] }
-}
-
-// Returns the tour if the run takes it to be saved.
-fn saved_by_run(star: Size) -> Text? {
-  var state = run_with_stop(star)
-  save_tour(edit state, "show.json")
-  if state.is_saved { tour_text(state.screen.app) } else { none }
-}
-
-test "of two runs that save at once, only one whose tour is in the file takes it to be saved" {
-  (first, second) = simulate(() => tasks.all(() => saved_by_run(0), () => saved_by_run(1)))
-  for saved in [first, second] {
-    if saved is some(text) { expect Fs.files.get("show.json") == text.bytes }
-  }
-}
-
-test "a save of her own that failed isn't taken for someone else's" {
-  var state = run_with_stop(0)
-  simulate(() => save_tour(edit state, "show.json"))
-  state.screen = run_with_stop(1).screen
-  save_tour(edit state, "show.json")
-  expect state.is_saved and io.read_text("show.json") == tour_text(state.screen.app)
-}
-
-test "a tour that she was kept from saving isn't hers to overwrite when someone else saves it" {
-  run_as_written()
-  var state = run_with_stop(0)
-  io.save("show.json", "half an edit")
-  save_tour(edit state, "show.json")
-  theirs = tour_text(state.screen.app)
-  io.save("show.json", theirs)
-  state.screen = run_with_stop(1).screen
-  save_tour(edit state, "show.json")
-  expect not state.is_saved and io.read_text("show.json") == theirs
-}
-
-// Three tours whose texts are of one size, and differ only in their last stop.
-type Version = a | b | c
-type Move = she_saves(Version) | her_disk_is_full(Version) | they_save(Version) | they_delete
-
-// Starts a run on a file that holds the tour `a`, and checks the file after each of her saves.
-fn check_moves(moves: [Move]) {
-  io.save("s.csv", "id,ra,dec,mag\na,0,0,1\nb,1,0,2\nc,2,0,3\n")
-  Env.arguments = ["--stars", "s.csv"]
-  apps = Version.all.map(version => {
-    var app = load(cli.read<Options>("sightline")).screen.app
-    app.tour = Tour([0, Int(version)].map(i => Stop { object: :star(i), setting: app.setting }))
-    app
-  })
-
-  texts = apps.map(app => tour_text(app))
-  io.save("show.json", texts[0])
-  Env.arguments = ["--stars", "s.csv", "--tour", "show.json"]
-  var state = load(cli.read<Options>("sightline"))
-
-  // `last_seen` is what she last read or saved. A save that her disk failed may have happened, for
-  // all that she can tell, so that text is `in_doubt` until the next good save.
-  var held: Version? = :a, last_seen: Version = :a, in_doubt = List<Version>()
-  for move in moves {
-    match move {
-      :they_save(version) => {
-        io.save("show.json", texts[Int(version)])
-        held = version
-      }
-      :they_delete => {
-        io.remove("show.json")
-        held = none
-      }
-      :she_saves(version) | :her_disk_is_full(version) => {
-        has_room = move is :she_saves(_)
-        warning = state.screen.warning
-        state.screen = Screen(apps[Int(version)])
-        state.screen.warning = warning
-        if not has_room { Disk.free_bytes = 0 }
-        save_tour(edit state, "show.json")
-        Disk.free_bytes = 1_000_000
-
-        is_theirs = held is some(found) and found != last_seen and found != version
-        if is_theirs and not in_doubt.any(tried => held == tried) { expect not state.is_saved }
-        if has_room and not is_theirs { expect state.is_saved }
-        expect state.is_saved == state.screen.warning.is_empty()
-        if state.is_saved {
-          (held, last_seen, in_doubt) = (version, version, [])
-        } else if not has_room {
-          in_doubt.push(version)
-        }
-
-        expect Fs.files.get("show.json") == held.map(found => copy texts[Int(found)].bytes)
-      }
-    }
-  }
-}
-
-test "she saves just when nobody else has, whatever each of them did before" (moves: List<Move>) {
-  run_as_written()
-  check_moves(moves)
-}
-
-test "that goes for any version that they save after any two of her saves" {
-  run_as_written()
-  hers = List.filled_by(2, _ => {
-    version = each(Version.all)
-    each(Move.she_saves(version), :her_disk_is_full(version))
-  })
-
-  before: List<Move> = each([], [:they_save(:b)], [:they_delete])
-  check_moves(before + hers + [:they_save(each(Version.all)), :she_saves(each(Version.all))])
-}
-
 test "a plan is saved when it's accepted, and not before" {
   run_as_written()
-  before = tour_text(touring(eight_stops))
-  after = tour_text(
+  before = saved_text(touring(eight_stops))
+  after = saved_text(
     touring(
       "Orion@135, Sirius@135, Taurus@135, Gemini@135, Cassiopeia@315, Ursa Major@15, Polaris@15, "
         + "Andromeda@255"
@@ -699,14 +571,14 @@ test "a plan is saved when it's accepted, and not before" {
 
 test "accepting a plan doesn't overwrite a tour that was saved while it was on the screen" {
   run_as_written()
-  io.save("show.json", tour_text(touring(uneven_stops)))
+  io.save("show.json", saved_text(touring(uneven_stops)))
   Stdin.after(1s, "of")
   Stdin.after(3s, "\r")
   Stdin.after(4s, each("\x1bq", "\x03"))
   code = run_beside_writer(tour_of_one_star(), 2s)
   expect io.read_text("show.json") == tour_of_one_star()
   expect code == 1 and Stdout.out.contains("isn't saved")
-  expect Stdout.out.contains(tour_text(touring("Orion@150, Sirius@150, Gemini@105")))
+  expect Stdout.out.contains(saved_text(touring("Orion@150, Sirius@150, Gemini@105")))
 }
 
 test "a one-front plan is saved when it's accepted, and switching saves nothing" {
@@ -717,13 +589,13 @@ test "a one-front plan is saved when it's accepted, and switching saves nothing"
   )
 
   // Any save would drop the blank lines.
-  before = "{tour_text(touring(stops))}\n\n"
+  before = "{saved_text(touring(stops))}\n\n"
   io.save("show.json", before)
   Stdin.after(1s, "of111\x1b")
   Stdin.after(3s, "f1\r")
   Stdin.after(5s, "\x1bq")
   code = run_beside(() => {
-    for wanted in [before, tour_text(touring(planned))] {
+    for wanted in [before, saved_text(touring(planned))] {
       _ = tasks.sleep(2s)
       expect io.read_text("show.json") == wanted
     }

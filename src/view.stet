@@ -16,8 +16,6 @@ import ./setting
 
 pub type Screen {
   pub readonly app: App,
-  // This replaces the hints for as long as it isn't empty.
-  pub warning: Text = "",
   // The dialogs that are open, each of which covers the one before.
   pub readonly stack: List<Dialog> = [],
 }
@@ -27,8 +25,9 @@ pub fn Screen.new(take app: App) -> Screen { Screen { app } }
 const hints = "? help  q quit  / search  +- zoom  wasd seat  v sit  m add stop"
 const min_panel_width = 33
 
-// This runs again after every key, so the state is changed only inside a handler.
-pub fn Screen.show(edit self) {
+// This runs again after every key, so the state is changed only inside a handler. A warning is
+// shown in place of the hints.
+pub fn Screen.show(edit self, warning: Str? = none) {
   ui.column(height: :fill, style: palette.style(:text), () => {
     @status_line()
     ui.with_size((columns, _) => ui.row(height: :fill, () => {
@@ -37,7 +36,7 @@ pub fn Screen.show(edit self) {
       ui.canvas(width: :fixed(width), (edit frame) => panel.draw(edit frame, @app))
     }))
 
-    @hint_line()
+    @hint_line(warning)
   })
 
   if not @stack.is_empty() { return dialogs.show_top(edit @stack, edit @app) }
@@ -64,8 +63,8 @@ fn Screen.status_line(self) {
   })
 }
 
-fn Screen.hint_line(self) {
-  if not @warning.is_empty() { return ui.label(@warning, style: palette.style(:warning)) }
+fn Screen.hint_line(self, warning: Str?) {
+  if warning is some(text) { return ui.label(text, style: palette.style(:warning)) }
   stops = @app.tour.stops.size
   progress = if @app.tour.current() is some(at) { "{at + 1}/{stops}" } else { "({stops})" }
   ui.label("{hints}  o tour {progress}", style: palette.style(:muted))
