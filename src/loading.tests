@@ -1,9 +1,6 @@
 import json
 import random
-import sockets { FakeSignals }
-import system { FakeDisk, FakeEnv, FakeLog, FakeStdin, FakeStdout }
 import tasks
-import unix { FakeTerminal }
 import ./geometry { Vector, vector }
 import ./helpers { any_direction, between, stray_quote }
 import ./main { run_main }
@@ -11,13 +8,7 @@ import ./obstruction { Cuboid, Cylinder, Obstruction, Shape, Sphere }
 import ./panel
 import ./search
 
-with Env = FakeEnv.new(),
-  Fs, Disk = FakeDisk.new(),
-  Log = FakeLog.new(),
-  Signals = FakeSignals.new(),
-  Stdin = FakeStdin { input: [], stays_open: true },
-  Stdout, Console = FakeStdout.new(),
-  Terminal = FakeTerminal.new()
+with main
 
 fn refusal(arguments: List<Text>) -> Text {
   Env.arguments = arguments

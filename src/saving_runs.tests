@@ -1,10 +1,7 @@
 // What becomes of her tour over a whole run of the program. saving.tests tries single saves.
 import cli
 import io
-import sockets { FakeSignals }
-import system { FakeDisk, FakeEnv, FakeLog, FakeStdin, FakeStdout }
 import tasks
-import unix { FakeTerminal }
 import extra/tui
 import ./helpers { eight_stops, saved_text, six_stops, touring, uneven_stops }
 import ./loading { Options }
@@ -12,13 +9,7 @@ import ./main { run_main }
 import ./tour { Stop }
 import ./tour_file
 
-with Env = FakeEnv.new(),
-  Fs, Disk = FakeDisk.new(),
-  Log = FakeLog.new(),
-  Signals = FakeSignals.new(),
-  Stdin = FakeStdin { input: [], stays_open: true },
-  Stdout, Console = FakeStdout.new(),
-  Terminal = FakeTerminal.new()
+with main
 
 // Runs the program on a tour's file while `outsider` runs too, and returns its exit code.
 fn run_beside<E>(tour: Str = "show.json", outsider: fn() fails E) -> u8 {
