@@ -63,7 +63,7 @@
   and tipped her head. Out of a seat, it's as if she'd faced the front.
 - A search zooms in to 90° if the field is wider. The object stays centered as the sky moves, until
   the next pan.
-- Where seats share a cell of the plan, it shows the one that's worst off, and the plan says so.
+- Where seats share a cell of the seat map, it shows the one that's worst off, and the map says so.
 - If the tour can't be saved, for any reason, the screen says so until a save succeeds. It's tried
   again at the next change and at the end, and if that fails too, it's printed with exit code 1.
 - A tour's file that another run or an editor has changed is theirs, even if it holds an earlier

@@ -7,9 +7,10 @@ import ./tour { Stop }
 // How many degrees `[` and `]` turn the sky.
 pub const step = 15
 
-// Every turn that those keys reach, the smaller first, and then the one in `]`'s direction.
-const turns: List<Int> =
-  List.filled_by(360 / step, i => 180 - i * step).sorted_by(turn => turn.abs())
+// How many degrees from the present front those keys can reach, the nearer first, and then the one
+// in `]`'s direction.
+const offsets: List<Int> =
+  List.filled_by(360 / step, i => 180 - i * step).sorted_by(offset => offset.abs())
 
 // Fronts are compared in these parts of a degree, since floats that were reached by different keys
 // can differ in their last digits.
@@ -21,8 +22,8 @@ pub fn heading(front: Bearing) -> Int {
   ((front * F64(parts)).round().to_int() else panic("a bearing is finite")).floor_mod(full_circle)
 }
 
-// Returns a bearing from 0 up to 360.
-fn turned(front: Bearing, degrees: Int) -> Bearing {
+// Reoffsets a bearing from 0 up to 360.
+fn offset_by(front: Bearing, degrees: Int) -> Bearing {
   F64((heading(front) + degrees * parts).floor_mod(full_circle)) / F64(parts)
 }
 
@@ -50,27 +51,31 @@ pub fn choices(app: App, stop: Stop) -> List<Choice> {
   claim every choice in result { choice.is_true_of(app, stop) }
 
   own = stop.setting.front
-  cores.map(turns, turn => try_front(app, stop, if turn == 0 { own } else { turned(own, turn) }))
+  cores.map(
+    offsets,
+    offset => try_front(app, stop, if offset == 0 { own } else { offset_by(own, offset) }),
+  )
 }
 
-// Tries each of the first stop's fronts on the whole tour. For each, it returns a choice per stop.
+// Tries each of the first stop's fronts on the whole tour. For each, it reoffsets a choice per
+// stop.
 pub fn shared_choices(app: App) -> List<List<Choice>> {
   require not app.tour.stops.is_empty()
 
   claim result.size == 24
-  claim every stops in result {
-    stops.size == app.tour.stops.size and every i, stop in app.tour.stops {
-      stops[i].is_true_of(app, stop) and heading(stops[i].front) == heading(stops[0].front)
+  claim every by_stop in result {
+    by_stop.size == app.tour.stops.size and every i, stop in app.tour.stops {
+      by_stop[i].is_true_of(app, stop) and heading(by_stop[i].front) == heading(by_stop[0].front)
     }
   }
 
-  cores.map(turns, turn => {
-    front = turned(app.tour.stops[0].setting.front, turn)
+  cores.map(offsets, offset => {
+    front = offset_by(app.tour.stops[0].setting.front, offset)
     app.tour.stops.map(stop => try_front(app, stop, front))
   })
 }
 
-// Returns the first of the choices with the highest count.
+// Reoffsets the first of the choices with the highest count.
 pub fn best(choices: [Choice]) -> Choice {
   claim any choice in choices { identical(choice, result) }
   claim every choice in choices { choice.count <= result.count }

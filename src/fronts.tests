@@ -31,8 +31,8 @@ test "the shared fronts are the first stop's, and the others face the same way" 
 ) {
   app = touring("Sirius@{first}, Vega@{second}")
   found = shared_choices(app)
-  expect found.map(stops => stops[0]) == choices(app, app.tour.stops[0])
-  expect found.all(stops => heading(stops[1].front) == heading(stops[0].front))
+  expect found.map(by_stop => by_stop[0]) == choices(app, app.tour.stops[0])
+  expect found.all(by_stop => heading(by_stop[1].front) == heading(by_stop[0].front))
 }
 
 test "a shared front is written from 0 up to 360, except by a stop that has it already" {

@@ -21,51 +21,57 @@ pub fn make(app: App, usual: [Proposal]) -> Offer {
   choose(fronts.shared_choices(app), usual)
 }
 
-fn seats(stops: [Choice]) -> Int { stops.sum(stop => stop.count) }
+fn total_comfortable(choices: [Choice]) -> Int { choices.sum(choice => choice.count) }
 
-fn costs_no_seat(stops: [Choice], usual: [Proposal]) -> Bool {
-  for i, stop in stops {
-    if stop.count < usual[i].before.count { return false }
+fn costs_no_seat(choices: [Choice], usual: [Proposal]) -> Bool {
+  for i, choice in choices {
+    if choice.count < usual[i].before.count { return false }
   }
 
   true
 }
 
-spec fn will_do(stops: [Choice], usual: [Proposal]) -> Bool {
-  stops.size == usual.size
-    and stops.sum(stop => stop.count) > 0
-    and every i, stop in stops { stop.count >= usual[i].before.count }
+spec fn will_do(choices: [Choice], usual: [Proposal]) -> Bool {
+  choices.size == usual.size
+    and choices.sum(choice => choice.count) > 0
+    and every i, choice in choices { choice.count >= usual[i].before.count }
 }
 
-// Each of `shared` is what one front gives the stops. No plan may cost a stop seats, even for a
-// higher sum (rule 10 in NOTES.md).
+// Each of `shared` is one front, as a choice for each stop. No plan may cost a stop seats, even for
+// a higher sum (rule 10 in NOTES.md).
 fn choose(shared: [List<Choice>], usual: [Proposal]) -> Offer {
-  require every stops in shared { stops.size == usual.size }
+  require every choices in shared { choices.size == usual.size }
 
   claim if result is :plan(plan) {
-    plan.size == usual.size and any stops in shared {
+    plan.size == usual.size and any choices in shared {
       every i, proposal in plan {
         identical(proposal.before, usual[i].before)
-          and identical(proposal.after, stops[i])
+          and identical(proposal.after, choices[i])
           and proposal.after.count >= proposal.before.count
       }
     }
   }
 
   // It refuses only when no front will do.
-  claim (result is :plan(_)) == any stops in shared { will_do(stops, usual) }
+  claim (result is :plan(_)) == any choices in shared { will_do(choices, usual) }
 
-  useful = shared.filter(stops => seats(stops) > 0)
+  useful = shared.filter(choices => total_comfortable(choices) > 0)
   if useful.is_empty() { return :refusal(:suits_nobody) }
 
   best = useful
-      .filter(stops => costs_no_seat(stops, usual))
-      .min_by(stops => (-seats(stops), stops.sum(stop => stop.change), heading(stops[0].front)))
+      .filter(choices => costs_no_seat(choices, usual))
+      .min_by(
+        choices => (
+          -total_comfortable(choices),
+          choices.sum(choice => choice.change),
+          heading(choices[0].front),
+        )
+      )
     else return :refusal(:costs_seats)
 
   :plan(List.filled_by(usual.size, i => Proposal {
     before: usual[i].before,
     after: best[i],
-    is_beyond_help: usual[i].is_beyond_help and shared.all(stops => stops[i].count == 0),
+    is_beyond_help: usual[i].is_beyond_help and shared.all(choices => choices[i].count == 0),
   }))
 }

@@ -11,9 +11,9 @@ fn summary(stops: Str) -> Text {
   match offer_for(touring(stops)) {
     :refusal(why) => why.name
     :plan(plan) => plan
-      .map(stop => {
-        mark = if stop.is_beyond_help { "!" } else { "" }
-        "{stop.before.count} {stop.after.front}° {stop.after.count}{mark}"
+      .map(proposal => {
+        mark = if proposal.is_beyond_help { "!" } else { "" }
+        "{proposal.before.count} {proposal.after.front}° {proposal.after.count}{mark}"
       })
       .join(", ")
   }
@@ -56,7 +56,7 @@ fn marks_for_stiff_neck(stops: Str) -> List<Bool> {
   dome = Dome { ..sample_dome(), neck: Neck { turn: 2.0, up: 60.0, down: 60.0 }, obstructions: [] }
   app = touring(stops, app_with(dome: dome, seats: "seat,x,y,z,facing,recline\nA1,0,0,0,0,0"))
   :plan(plan) = offer_for(app) else panic("some front will do")
-  plan.map(stop => stop.is_beyond_help)
+  plan.map(proposal => proposal.is_beyond_help)
 }
 
 test "a stop isn't beyond help if either its own fronts or the shared ones help it" {
@@ -115,12 +115,12 @@ test "the offer is the plain version's, and accepting it changes only fronts, to
     var planned = copy app
     tour_plan.accept(edit planned, plan)
     expect planned.tour.stops.size == app.tour.stops.size
-    for i, stop in plan {
+    for i, proposal in plan {
       app.visit_stop(i)
       planned.visit_stop(i)
       expect "{planned.setting.front.floor_mod(360.0)}" == wanted
-      expect (stop.before.count, stop.after.count) == (on_panel(app), on_panel(planned))
-      expect planned.tour.stops[i] == app.tour.stops[i].with_front(stop.after.front)
+      expect (proposal.before.count, proposal.after.count) == (on_panel(app), on_panel(planned))
+      expect planned.tour.stops[i] == app.tour.stops[i].with_front(proposal.after.front)
     }
   }
 }

@@ -8,8 +8,8 @@ import ./setting
 import ./sightline { Category, Sight }
 import ./theater { Dome }
 
-// The rows above the plan of the seats.
-const plan_top = 13
+// The rows above the seat map.
+const map_top = 13
 
 pub fn draw(edit frame: Frame, app: App) {
   for row in 0..frame.rows {
@@ -29,7 +29,7 @@ pub fn draw(edit frame: Frame, app: App) {
   }
 
   draw_seat(edit frame, app, sights.get(app.seat))
-  draw_plan(edit frame, app, sights)
+  draw_seat_map(edit frame, app, sights)
 }
 
 fn put_line(edit frame: Frame, row: Int, text: Str, ink: Ink) {
@@ -72,18 +72,18 @@ fn draw_seat(edit frame: Frame, app: App, sight: Sight?) {
   put_line(edit frame, 11, "head {across}° {side}, {up}° {lift}", :muted)
 }
 
-fn draw_plan(edit frame: Frame, app: App, sights: [Sight]) {
-  var plan = Frame.new((frame.columns - 2, frame.rows - plan_top))
-  for row in 0..plan.rows {
-    plan.put(0, row, " ".repeat(plan.columns), palette.style(:text))
+fn draw_seat_map(edit frame: Frame, app: App, sights: [Sight]) {
+  var map = Frame.new((frame.columns - 2, frame.rows - map_top))
+  for row in 0..map.rows {
+    map.put(0, row, " ".repeat(map.columns), palette.style(:text))
   }
 
-  is_exact = seat_map.draw(edit plan, app.theater.seats, sights, app.seat)
-  frame.put_frame(1, plan_top, plan)
+  is_exact = seat_map.draw(edit map, app.theater.seats, sights, app.seat)
+  frame.put_frame(1, map_top, map)
 
   title = if is_exact { " front " } else { " front (seats share marks) " }
-  rule = "─".repeat(max(plan.columns - title.size, 0) / 2)
-  put_line(edit frame, plan_top - 1, "{rule}{title}{rule}", :muted)
+  rule = "─".repeat(max(map.columns - title.size, 0) / 2)
+  put_line(edit frame, map_top - 1, "{rule}{title}{rule}", :muted)
 }
 
 pub fn sight_ink(sight: Sight) -> Ink { seat_map.ink(sight.category, sight.is_comfortable()) }

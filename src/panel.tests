@@ -21,7 +21,7 @@ fn check_verdicts_shown(app: App) -> List<Char> {
   for i in 0..4 { expect numbers_in(rows[4 + i]) == [seats[i], comfortable[i]] }
   expect numbers_in(rows[8]) == [92, comfortable.sum()]
 
-  // The sample lists its seats in the order that the plan is read in.
+  // The sample lists its seats in the order that the map is read in.
   expect rows[13].contains("─ front ─")
   expect rows[14..23].join("").replace(" ", "").char_list() == marks
   expect rows[10].contains("Seat {app.theater.seats[app.seat].name}  {marks[app.seat]}")

@@ -1,11 +1,11 @@
-// A plan of the seats, with the front at the top.
+// A map of the seats, with the front at the top.
 import extra/tui { Frame, Style }
 import ./camera { Way }
 import ./palette { Ink }
 import ./sightline { Category, Sight }
 import ./theater { Seat }
 
-// A solid symbol is a comfortable seat, so the plan can be read without color.
+// A solid symbol is a comfortable seat, so the map can be read without color.
 pub table symbol(category: Category, is_comfortable: Bool) -> Str {
   :ahead    | true  => "▲"
   :ahead    | false => "△"
@@ -37,7 +37,7 @@ fn badness(sight: Sight) -> (Bool, Int) { (not sight.is_comfortable(), Int(sight
 fn seats_shown(cells: [(Int, Int)], sights: [Sight]) -> Map<(Int, Int), Size> {
   require sights.is_empty() or sights.size == cells.size
 
-  // No seat is left off the plan, and a cell shows a seat that's in it.
+  // No seat is left off the map, and a cell shows a seat that's in it.
   claim every cell in cells { result.has(cell) }
   claim every cell, seat in result { seat < cells.size and cells[seat] == cell }
 
@@ -101,7 +101,7 @@ pub fn draw(edit frame: Frame, seats: [Seat], sights: [Sight], chosen: Size) -> 
   shown.size == seats.size
 }
 
-// Returns the nearest seat in a direction on the plan, preferring one that's in line, or `from` if
+// Returns the nearest seat in a direction on the map, preferring one that's in line, or `from` if
 // there's none.
 pub fn neighbor(seats: [Seat], from: Size, way: Way) -> Size {
   require from < seats.size

@@ -84,7 +84,7 @@ fn allowed(choices: [Choice]) -> List<Choice> {
 }
 
 // The totals of the best way from a stop to the tour's end, if that stop is given `first`.
-data Route { first: Choice, turns: Int, seats: Int, change: Int }
+data Route { first: Choice, turns: Int, comfortable: Int, change: Int }
 
 // Returns the best of a stop's routes, counting any turn from the front before it.
 fn best_route(routes: [Route], previous: Bearing?) -> Route {
@@ -95,46 +95,47 @@ fn best_route(routes: [Route], previous: Bearing?) -> Route {
         turn = turns_between(previous else route.first.front, route.first.front)
         Route { ..route, turns: route.turns + turn }
       })
-      .min_by(route => (route.turns, -route.seats, route.change, heading(route.first.front)))
+      .min_by(route => (route.turns, -route.comfortable, route.change, heading(route.first.front)))
     else panic("a stop's best front is always allowed")
 }
 
 // `onward` is the next stop's routes, or is empty at the last stop.
 fn route_from(first: Choice, onward: [Route]) -> Route {
   if onward.is_empty() {
-    return Route { first, turns: 0, seats: first.count, change: first.change }
+    return Route { first, turns: 0, comfortable: first.count, change: first.change }
   }
 
   rest = best_route(onward, first.front)
   Route {
     first,
     turns: rest.turns,
-    seats: first.count + rest.seats,
+    comfortable: first.count + rest.comfortable,
     change: first.change + rest.change,
   }
 }
 
 // Takes each stop's choices. The routes are worked out from the last stop back, and then followed
 // from the first, so that the earliest stop settles a tie.
-fn choose(stops: [List<Choice>]) -> List<Proposal> {
-  claim result.size == stops.size
-  claim every i, choices in stops {
+fn choose(choices_by_stop: [List<Choice>]) -> List<Proposal> {
+  claim result.size == choices_by_stop.size
+  claim every i, choices in choices_by_stop {
     identical(result[i].before, choices[0]) and is_allowed(result[i].after, choices)
   }
 
-  var routes = List.filled(stops.size + 1, List<Route>())
-  for i in reverse 0..stops.size {
-    invariant every k in i..stops.size {
-      every route in routes[k] { is_allowed(route.first, stops[k]) }
+  var routes = List.filled(choices_by_stop.size + 1, List<Route>())
+  for i in reverse 0..choices_by_stop.size {
+    invariant every k in i..choices_by_stop.size {
+      every route in routes[k] { is_allowed(route.first, choices_by_stop[k]) }
     }
 
-    routes[i] = allowed(stops[i]).map(choice => route_from(choice, routes[i + 1]))
+    routes[i] = allowed(choices_by_stop[i]).map(choice => route_from(choice, routes[i + 1]))
   }
 
   var plan = List<Proposal>()
-  for i, choices in stops {
+  for i, choices in choices_by_stop {
     invariant plan.size == i and every k in 0..i {
-      identical(plan[k].before, stops[k][0]) and is_allowed(plan[k].after, stops[k])
+      identical(plan[k].before, choices_by_stop[k][0])
+        and is_allowed(plan[k].after, choices_by_stop[k])
     }
 
     after = best_route(routes[i], plan.last()?.after.front).first

@@ -5,8 +5,10 @@ import ./setting { Setting }
 // Writes each stop as its count before, and its front and count after.
 fn summary(app: App) -> Text {
   plan = make(app)
-  stops = plan.map(stop => "{stop.before.count} {stop.after.front}° {stop.after.count}").join(", ")
-  "{stops}; turns {turns(plan.map(stop => stop.before))} {turns(plan.map(stop => stop.after))}"
+  rows = plan
+    .map(proposal => "{proposal.before.count} {proposal.after.front}° {proposal.after.count}")
+    .join(", ")
+  "{rows}; turns {turns(plan.map(proposal => proposal.before))} {turns(plan.map(proposal => proposal.after))}"
 }
 
 test "eight stops need three turns" {
@@ -31,7 +33,7 @@ test "one direction written two ways is no turn, and stays as it's written" {
 
 test "stops share a front just if the keys can bring theirs together" {
   shared = make(touring("Orion@0.1, Sirius@180.10000000000002"))
-  expect shared.map(stop => stop.after.front) == [150.1, 150.1]
+  expect shared.map(proposal => proposal.after.front) == [150.1, 150.1]
   expect summary(touring("Orion@180, Sirius@180.1")).ends_with("turns 1 1")
 }
 
@@ -45,21 +47,21 @@ test "accepting a plan gives the counts offered, loses no seat and changes only 
   var planned = copy app
   accept(edit planned, plan)
   expect planned.tour.stops.size == 4 and planned.tour.current() == app.tour.current()
-  expect make(planned).all(stop => stop.after == stop.before)
-  for i, stop in plan {
+  expect make(planned).all(proposal => proposal.after == proposal.before)
+  for i, proposal in plan {
     app.visit_stop(i)
     planned.visit_stop(i)
-    expect (stop.before.count, stop.after.count) == (on_panel(app), on_panel(planned))
+    expect (proposal.before.count, proposal.after.count) == (on_panel(app), on_panel(planned))
     expect on_panel(planned) >= on_panel(app)
     expect planned.object == app.object
-    expect planned.setting == Setting { ..app.setting, front: stop.after.front }
+    expect planned.setting == Setting { ..app.setting, front: proposal.after.front }
   }
 }
 
 // A plain version, which ranks every plan that's allowed. Its fronts are whole degrees.
-fn plain_plan(stops: [List<Choice>]) -> List<Choice> {
+fn plain_plan(choices_by_stop: [List<Choice>]) -> List<Choice> {
   var plans: List<List<Choice>> = [[]]
-  for choices in stops {
+  for choices in choices_by_stop {
     usable = choices.filter(choice => {
       if choices.all(other => other.count == 0) { return choice == choices[0] }
       choice.count >= choices[0].count
@@ -92,7 +94,7 @@ fn any_choices(edit rng: random.Rng) -> List<Choice> {
 test "the plan is the best of all that are allowed, with ties broken in order" (seed: u32) {
   var rng = random.new(seed)
   for _ in 0..30 {
-    stops = List.filled_by(rng.below(7), _ => any_choices(edit rng))
-    expect choose(stops).map(stop => stop.after) == plain_plan(stops)
+    choices_by_stop = List.filled_by(rng.below(7), _ => any_choices(edit rng))
+    expect choose(choices_by_stop).map(proposal => proposal.after) == plain_plan(choices_by_stop)
   }
 }

@@ -2,7 +2,7 @@ import ../helpers { app_with, supple_app }
 import ../screen_helpers { dialog_lines, mark_for, screen_after, type_keys }
 import ../view { Screen }
 
-test "seats are chosen on the plan, or by name" {
+test "seats are chosen on the map, or by name" {
   expect screen_after("").contains("Seat A1")
   expect screen_after("ddsa").contains("Seat B4")
   expect screen_after("ge1\r").contains("Seat E1")
