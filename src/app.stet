@@ -1,5 +1,6 @@
 // What the presenter is looking at, and what she can do to it. This knows nothing of the screen.
 import zone { Zone }
+import ./astronomy { Place }
 import ./audience
 import ./camera { Camera, Way, Zoom }
 import ./catalog { Catalog }
@@ -8,7 +9,6 @@ import ./search { Object }
 import ./seat_map
 import ./setting { Setting, ShowTime }
 import ./sightline { Sight, is_easy_to_follow, is_easy_to_see, is_in_sight }
-import ./sky { Place }
 import ./theater { Dome, Seat, Theater }
 import ./tour { Stop, Tour }
 

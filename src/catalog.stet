@@ -2,9 +2,9 @@
 import csv
 import text_search
 import unicode
+import ./astronomy
 import ./geometry { Vector, angle_between }
 import ./input { Mistake, mistake_at }
-import ./sky
 
 // `name` is empty for a star that has none.
 pub data Star { id: Text, name: Text, position: Vector, magnitude: F64 }
@@ -59,7 +59,14 @@ type Hours = F64 where 0.0 <= it <= 24.0, "must be in hours, from 0 to 24"
 type Magnitude = F64 where it.is_finite(), "must be a number"
 type Word = Text where not it.is_empty() and not it.contains(" "), "must be one word"
 
-data StarRow is csv.Csv { id: Word, name: Text?, ra: Hours, dec: sky.Latitude, mag: Magnitude }
+data StarRow is csv.Csv {
+  id: Word,
+  name: Text?,
+  ra: Hours,
+  dec: astronomy.Latitude,
+  mag: Magnitude,
+}
+
 data LineRow is csv.Csv { constellation: input.Name, stars: Text }
 
 fn star_rows(text: Str) -> List<(Int, StarRow)> { input.rows<StarRow>(text, ["name"]) }
@@ -75,7 +82,7 @@ pub fn Catalog.read(text: Str) -> Catalog {
     invariant every star in stars { star.magnitude.is_finite() }
 
     if not ids.add(row.id) { fail mistake_at(line, "the id {row.id} is used twice") }
-    position = sky.celestial(row.ra, row.dec)
+    position = astronomy.celestial(row.ra, row.dec)
     stars.push(Star { id: row.id, name: row.name else "", position, magnitude: row.mag })
   }
 

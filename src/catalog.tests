@@ -115,7 +115,7 @@ test "a bad cell is refused" {
   expect problem_with(header + row).contains("line 2")
 }
 
-test "the sample sky loads, and none of its lines strays across the sky" {
+test "the sample catalog loads, and none of its lines strays across the sky" {
   var catalog = Catalog.read(samples.stars)
   catalog.read_lines(samples.lines)
   for figure in catalog.constellations {

@@ -1,4 +1,5 @@
 import random
+import ./astronomy
 import ./camera { Camera, Spot, Way }
 import ./catalog { Catalog }
 import ./geometry { angle_between, rotate }
@@ -6,7 +7,6 @@ import ./helpers { app_with, between, listed_at, middle_of, sample_app, sample_d
 import ./obstruction { Cylinder, Obstruction, Shape }
 import ./samples
 import ./search
-import ./sky
 import ./theater { Dome }
 
 const usual_size = (81, 41)
@@ -20,7 +20,7 @@ fn drawn(app: App, size: (Int, Int) = usual_size) -> Text {
 test "whatever is chosen is in the middle, even below the horizon" (
   pick: u16,
   hours: u8,
-  place: sky.Place,
+  place: astronomy.Place,
 ) {
   var app = sample_app()
   app.set_place(place)
@@ -161,7 +161,7 @@ test "the backdrop behind a star agrees with the verdict on it" (pick: u16, seat
   }
 }
 
-// A sky with one constellation, a cross of faint stars around this direction of the sample's sky.
+// An app with one constellation, a cross of faint stars around this direction of the sample's sky.
 fn app_with_cross(azimuth: F64, altitude: F64) -> App {
   app = sample_app()
   center = app.theater.dome.from_horizon(180.0).apply(direction(azimuth, altitude))
@@ -245,7 +245,7 @@ fn points_of(stroke: Stroke, dome: Dome) -> List<Vector> {
   stroke.map(((azimuth, altitude)) => dome.from_horizon(180.0).apply(direction(azimuth, altitude)))
 }
 
-// A sky with one constellation, whose stars are too faint to be marked.
+// An app with one constellation, whose stars are too faint to be marked.
 fn app_with_stroke(stroke: Stroke, dome: Dome = sample_dome()) -> App {
   empty = app_with(Catalog.read("id,ra,dec,mag\na,0,0,20\n"), dome)
   var stars = "id,ra,dec,mag\n", lines = "constellation,stars\nX,"

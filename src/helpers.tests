@@ -2,12 +2,12 @@
 import random
 import zone
 import ./app { App }
+import ./astronomy { Place }
 import ./catalog { Catalog }
 import ./geometry { Vector, direction }
 import ./samples
 import ./search
 import ./setting { Setting }
-import ./sky { Place }
 import ./theater { Dome, Neck, Theater }
 import ./tour { Stop, Tour }
 import ./tour_file
@@ -23,7 +23,7 @@ pub fn any_direction(edit rng: random.Rng) -> Vector {
 pub fn sample_dome() -> Dome { Dome.read(samples.dome) }
 pub fn sample_theater() -> Theater { Theater.read(sample_dome(), samples.seats) }
 
-// The sample sky and theater, at 21:00 UTC on 7 January 2027.
+// The sample catalog and theater, at 21:00 UTC on 7 January 2027.
 pub fn sample_app() -> App { app_with() }
 
 pub fn sample_catalog() -> Catalog {

@@ -203,8 +203,8 @@ test "an earlier version of her tour that someone puts back isn't overwritten" {
   })
 
   expect code == 1 and io.read_text("show.json") == earlier
-  sky = helpers.sample_catalog()
-  expect tour_file.read(earlier, sky).map(stop => stop.object.title(sky)) == ["Orion"]
+  catalog = helpers.sample_catalog()
+  expect tour_file.read(earlier, catalog).map(stop => stop.object.title(catalog)) == ["Orion"]
   expect [`"Orion"`, `"alf-CMa"`, `"alf-Lyr"`].all(stop => Stdout.out.contains(stop))
 }
 
@@ -268,9 +268,9 @@ fn tour_on_disk() -> Text? { Fs.files.get("show.json").map(bytes => bytes.utf8_l
 // Runs the program on a saved tour of Orion, and checks what's left of both sides' work at its end.
 fn check_ending(events: [Event], exit: Exit) {
   app = touring("Orion, Sirius, Vega")
-  (sky, stops) = (app.catalog.value, app.tour.stops)
+  (catalog, stops) = (app.catalog.value, app.tour.stops)
   var hers: List<Stop> = [stops[0]], has_changed = false
-  first = tour_file.write(hers, sky)
+  first = tour_file.write(hers, catalog)
   var last_seen = copy first
   io.save("show.json", first)
   for i, event in events {
@@ -302,7 +302,7 @@ fn check_ending(events: [Event], exit: Exit) {
       _ = tasks.sleep(2s)
       if hers != before {
         has_changed = true
-        text = tour_file.write(hers, sky)
+        text = tour_file.write(hers, catalog)
         if tour_on_disk() == text { last_seen = text }
       }
     }
@@ -310,7 +310,7 @@ fn check_ending(events: [Event], exit: Exit) {
     found = tour_on_disk()
   })
 
-  text = tour_file.write(hers, sky)
+  text = tour_file.write(hers, catalog)
   is_theirs = found is some(held) and held != last_seen and held != text
   expect tour_on_disk() == if has_changed and not is_theirs { text } else { found }
   if has_changed and is_theirs {

@@ -5,8 +5,8 @@ import ./tour { Stop }
 import ./tour_file
 
 fn titles(typed: Str) -> List<Text> {
-  sky = sample_app().catalog.value
-  find(sky, typed).map(object => object.title(sky))
+  catalog = sample_app().catalog.value
+  find(catalog, typed).map(object => object.title(catalog))
 }
 
 test "an exact name comes first, then names that begin with it, then the rest" {
@@ -16,9 +16,9 @@ test "an exact name comes first, then names that begin with it, then the rest" {
 }
 
 test "a name is found without its accents, and the one that has them as typed comes first" {
-  sky = Catalog.read("id,name,ra,dec,mag\na,Mirá,0,0,2\nb,Mira,1,0,5\nc,Mirach,2,0,1\n")
-  expect find(sky, "mira").map(star => star.title(sky)) == ["Mira", "Mirá", "Mirach"]
-  expect find(sky, each("mirá", "MIRA\u{301}")).map(star => star.title(sky))
+  catalog = Catalog.read("id,name,ra,dec,mag\na,Mirá,0,0,2\nb,Mira,1,0,5\nc,Mirach,2,0,1\n")
+  expect find(catalog, "mira").map(star => star.title(catalog)) == ["Mira", "Mirá", "Mirach"]
+  expect find(catalog, each("mirá", "MIRA\u{301}")).map(star => star.title(catalog))
     == ["Mirá", "Mira", "Mirach"]
 }
 
@@ -33,10 +33,10 @@ test "nothing typed lists everything, and nonsense nothing" {
 }
 
 test "the search opens on the constellations, and then the stars from the brightest" {
-  sky = sample_app().catalog.value
-  expect find(sky, each("", " "))
-    == List.filled_by(sky.constellations.size, i => Object.constellation(i))
-      + List.filled_by(sky.stars.size, i => Object.star(i))
+  catalog = sample_app().catalog.value
+  expect find(catalog, each("", " "))
+    == List.filled_by(catalog.constellations.size, i => Object.constellation(i))
+      + List.filled_by(catalog.stars.size, i => Object.star(i))
 }
 
 table Spelling | text: Str       | figure: Int {
@@ -52,16 +52,16 @@ table Spelling | text: Str       | figure: Int {
 
 test "however its rows spell a name, a search or a saved tour finds every line of it" {
   rows = List.filled_by(3, _ => each(Spelling.all))
-  var sky = Catalog.read("id,ra,dec,mag\na,0,0,1\nb,1,0,1\n")
-  sky.read_lines("constellation,stars\n" + rows.map(row => "{row.text},a b\n").join(""))
+  var catalog = Catalog.read("id,ra,dec,mag\na,0,0,1\nb,1,0,1\n")
+  catalog.read_lines("constellation,stars\n" + rows.map(row => "{row.text},a b\n").join(""))
   stop = Stop { object: :constellation(0), setting: sample_app().setting }
   for row in rows {
-    found = find(sky, row.text)
+    found = find(catalog, row.text)
     expect found is [:constellation(i)]
-      and sky.constellations[i].lines.size == rows.count(other => other.figure == row.figure)
-    expect found[0].title(sky) == rows.first_where(other => other.figure == row.figure)?.text
-    saved = tour_file.write([stop], sky).replace(sky.constellations[0].name, row.text)
-    expect tour_file.read(saved, sky).map(read => read.object) == found
+      and catalog.constellations[i].lines.size == rows.count(other => other.figure == row.figure)
+    expect found[0].title(catalog) == rows.first_where(other => other.figure == row.figure)?.text
+    saved = tour_file.write([stop], catalog).replace(catalog.constellations[0].name, row.text)
+    expect tour_file.read(saved, catalog).map(read => read.object) == found
   }
 }
 
@@ -85,17 +85,17 @@ fn Spacing.is_two_words(self) -> Bool { @between.any(blank => blank.is_space) }
 test "however its rows space a name, a search or a saved tour finds every line of it" (
   rows: List<Spacing>,
 ) {
-  var sky = Catalog.read("id,ra,dec,mag\na,0,0,1\nb,1,0,1\n")
-  sky.read_lines("constellation,stars\n" + rows.map(row => "{row.name()},a b\n").join(""))
+  var catalog = Catalog.read("id,ra,dec,mag\na,0,0,1\nb,1,0,1\n")
+  catalog.read_lines("constellation,stars\n" + rows.map(row => "{row.name()},a b\n").join(""))
   stop = Stop { object: :constellation(0), setting: sample_app().setting }
   for row in rows {
     alike = rows.filter(other => other.is_two_words() == row.is_two_words())
-    found = find(sky, row.name())
-    expect found is [:constellation(i)] and sky.constellations[i].lines.size == alike.size
-    expect found[0].title(sky) == alike[0].name().trim()
-    saved = tour_file.write([stop], sky)
-      .replace(json.encode(sky.constellations[0].name), json.encode(row.name()))
-    expect tour_file.read(saved, sky).map(read => read.object) == found
+    found = find(catalog, row.name())
+    expect found is [:constellation(i)] and catalog.constellations[i].lines.size == alike.size
+    expect found[0].title(catalog) == alike[0].name().trim()
+    saved = tour_file.write([stop], catalog)
+      .replace(json.encode(catalog.constellations[0].name), json.encode(row.name()))
+    expect tour_file.read(saved, catalog).map(read => read.object) == found
   }
 }
 
@@ -129,11 +129,11 @@ test "every Latin letter with marks is its plain letter, however it's stored" {
     letter = Char.of(u32(code)) else panic("these are all characters")
     parts = unicode.nfd("{letter}")
     if not parts[0].is_letter() { continue }
-    var sky = Catalog.read("id,ra,dec,mag\n1,0,0,1\n2,1,0,1\n")
+    var catalog = Catalog.read("id,ra,dec,mag\n1,0,0,1\n2,1,0,1\n")
     names = ["x{letter}x", "x{parts}x", "x{parts[..1]}x"]
-    sky.read_lines("constellation,stars\n" + names.map(name => "{name},1 2\n").join(""))
-    expect sky.constellations.size == 1
-    for name in names { expect find(sky, name) == [:constellation(0)] }
+    catalog.read_lines("constellation,stars\n" + names.map(name => "{name},1 2\n").join(""))
+    expect catalog.constellations.size == 1
+    for name in names { expect find(catalog, name) == [:constellation(0)] }
   }
 }
 
@@ -166,7 +166,7 @@ fn plain_rank(name: [Letter], typed: [Letter]) -> Int? {
 test "a search lists just the names that match, in their order" (names: List<Letters>) {
   var stars = "id,name,ra,dec,mag\n0,,0,0,0\n"
   for i, name in names { stars.add("{i + 1},{written(name)},0,0,{i + 1}\n") }
-  sky = Catalog.read(stars)
+  catalog = Catalog.read(stars)
   for typed in names {
     var wanted = List<Object>()
     for place in 0..4 {
@@ -175,7 +175,7 @@ test "a search lists just the names that match, in their order" (names: List<Let
       }
     }
 
-    expect find(sky, written(typed)) == wanted
+    expect find(catalog, written(typed)) == wanted
   }
 }
 
@@ -200,21 +200,21 @@ test "what matches apart from its capitals matches apart from its accents too" {
     " ",
   ]
   name = "1{pieces[each(0..pieces.size)]}{pieces[each(0..pieces.size)]}"
-  sky = Catalog.read("id,name,ra,dec,mag\n0,{name},0,0,0\n")
+  catalog = Catalog.read("id,name,ra,dec,mag\n0,{name},0,0,0\n")
   for piece in pieces {
     for typed in [piece, unicode.upper(piece), unicode.lower(piece), name] {
       if unicode.name_key(name).contains(unicode.name_key(typed)) {
-        expect find(sky, typed) == [:star(0)]
+        expect find(catalog, typed) == [:star(0)]
       }
     }
   }
 }
 
 test "ids that differ in an accent are two stars, in the lines and in a tour" {
-  var sky = Catalog.read("id,ra,dec,mag\né,0,0,1\ne,1,0,2\n")
-  sky.read_lines("constellation,stars\nBar,e é\n")
-  expect sky.constellations[0].lines == [(1, 0)]
-  expect find(sky, "e") == [:star(1), :star(0)]
+  var catalog = Catalog.read("id,ra,dec,mag\né,0,0,1\ne,1,0,2\n")
+  catalog.read_lines("constellation,stars\nBar,e é\n")
+  expect catalog.constellations[0].lines == [(1, 0)]
+  expect find(catalog, "e") == [:star(1), :star(0)]
   stops = [Stop { object: :star(each(0, 1)), setting: sample_app().setting }]
-  expect tour_file.read(tour_file.write(stops, sky), sky) == stops
+  expect tour_file.read(tour_file.write(stops, catalog), catalog) == stops
 }

@@ -2,9 +2,9 @@
 import json { Json }
 import time
 import zone { LocalTime, Zone }
+import ./astronomy { Latitude, Longitude, Place }
 import ./geometry { Angles, Matrix }
 import ./input { Mistake }
-import ./sky { Latitude, Longitude, Place }
 import ./theater { Bearing, Dome }
 
 // The years 1 to 9998, so that every time zone has a date for it.
@@ -19,7 +19,7 @@ pub Setting is Json
 
 // Turns a position in the catalog into a point of the dome.
 pub fn Setting.to_room(self, dome: Dome) -> Matrix {
-  dome.from_horizon(@front).times(sky.to_horizon(@place, @time))
+  dome.from_horizon(@front).times(astronomy.to_horizon(@place, @time))
 }
 
 // Reads a latitude and a longitude, as in "40.7, -74" or "40.7°N 74°W".

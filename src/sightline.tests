@@ -1,8 +1,8 @@
 import random
+import ./astronomy { Place }
 import ./geometry { angle_between, cos, direction, sin, vector }
 import ./helpers { any_direction, between, sample_theater }
 import ./obstruction { Obstruction, Sphere }
-import ./sky { Place }
 
 // A level dome with a ball to the left of its center.
 const level = Dome {

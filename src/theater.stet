@@ -3,10 +3,10 @@
 import csv
 import json { Json }
 import unicode
+import ./astronomy { Place }
 import ./geometry { Matrix, Vector, direction, rotate, rotation, vector, x_axis, z_axis }
 import ./input { Mistake, mistake_at }
 import ./obstruction { Extent, Meters, Obstruction }
-import ./sky { Place }
 
 pub type Acute = F64 where 0.0 <= it <= 90.0, "must be in degrees, from 0 to 90"
 pub type Turn = F64 where 0.0 <= it <= 180.0, "must be in degrees, from 0 to 180"

@@ -1,14 +1,14 @@
 import ./helpers { sample_app }
 
 test "a tour reads back" (picks: List<(u16, Setting)>) {
-  sky = sample_app().catalog.value
-  everything = search.find(sky, "")
+  catalog = sample_app().catalog.value
+  everything = search.find(catalog, "")
   stops =
     picks.map(((pick, setting)) => Stop { object: everything[pick % everything.size], setting })
-  expect read(write(stops, sky), sky) == stops
+  expect read(write(stops, catalog), catalog) == stops
 }
 
-test "a stop that isn't in the sky is reported" {
+test "a stop that isn't in the catalog is reported" {
   app = sample_app()
   text = write([Stop { object: :star(0), setting: app.setting }], app.catalog.value)
   expect read(text.replace("alf-CMa", "lost"), app.catalog.value) fails Mistake {

@@ -19,9 +19,9 @@ test "a search that finds nothing says so, and changes nothing" {
 test "each of the sample's names finds its own object, and puts it in the middle" {
   set_time_limit(120s)
   var screen = Screen(sample_app())
-  sky = screen.app.catalog.value
-  for object in search.find(sky, "") {
-    shown = type_keys(edit screen, "/{object.title(sky)}\r", (80, 24))
+  catalog = screen.app.catalog.value
+  for object in search.find(catalog, "") {
+    shown = type_keys(edit screen, "/{object.title(catalog)}\r", (80, 24))
     expect screen.app.object == object and centered_on(shown) == '◎'
   }
 }
@@ -52,8 +52,8 @@ test "Canis Major is judged whole, though its rows differ in their spaces" {
   expect counts_on(shown) == [73, 0, 0, 19] and total_on(shown) == 6
 
   saved = tour_file.write(touring("Canis Major").tour.stops, sample_catalog())
-  for sky in [catalog, sample_catalog()] {
-    stops = tour_file.read(saved.replace("Canis Major", "Canis  Major"), sky)
-    expect stops.map(stop => stop.object.title(sky)) == ["Canis Major"]
+  for loaded in [catalog, sample_catalog()] {
+    stops = tour_file.read(saved.replace("Canis Major", "Canis  Major"), loaded)
+    expect stops.map(stop => stop.object.title(loaded)) == ["Canis Major"]
   }
 }

@@ -1,17 +1,17 @@
 // The list of the best skies for the object.
 import extra/term_ui as ui
 import ../app { App }
-import ../best_skies { Sky }
+import ../best_skies { Candidate }
 import ../dialogs { Outcome }
 import ../palette
 import ../setting
 
-// `skies` is empty if no object is chosen.
-pub type SkyList { skies: List<Sky> = [], selected: Size = 0 }
+// `candidates` is empty if no object is chosen.
+pub type SkyList { candidates: List<Candidate> = [], selected: Size = 0 }
 
 pub fn SkyList.new(app: App) -> SkyList {
-  skies = best_skies.find(app, app.object else return SkyList {})
-  SkyList { selected: best_skies.suggested(skies), skies }
+  candidates = best_skies.find(app, app.object else return SkyList {})
+  SkyList { selected: best_skies.suggested(candidates), candidates }
 }
 
 fn sky_line(time: Str, front: Str, count: Str) -> Text {
@@ -25,24 +25,30 @@ pub fn SkyList.show(edit self, edit app: App) -> Outcome {
   }
 
   ui.label(object.title(app.catalog.value), style: palette.style(:chosen))
-  if not @skies.any(sky => sky.is_worth_showing()) {
+  if not @candidates.any(candidate => candidate.is_worth_showing()) {
     ui.label("No dark time has a comfortable seat.", style: palette.style(:warning))
   }
 
   ui.label(sky_line("time", "front", "comfortable"), style: palette.style(:muted))
-  @selected = ui.list("skies", @skies.size, @selected, height: :at_most(@skies.size), i => {
-    sky = @skies[i]
-    line = sky_line(
-      setting.time_text(sky.setting.time, app.clocks.value),
-      setting.azimuth_text(sky.setting.front),
-      "{sky.count}",
-    )
-    ui.label(if sky.is_dark { line } else { "{line}  not dark" })
-  })
+  @selected = ui.list(
+    "skies",
+    @candidates.size,
+    @selected,
+    height: :at_most(@candidates.size),
+    i => {
+      candidate = @candidates[i]
+      line = sky_line(
+        setting.time_text(candidate.setting.time, app.clocks.value),
+        setting.azimuth_text(candidate.setting.front),
+        "{candidate.count}",
+      )
+      ui.label(if candidate.is_dark { line } else { "{line}  not dark" })
+    },
+  )
 
   ui.label("Enter go there", style: palette.style(:muted))
 
   if not ui.is_pressed(:enter) { return :stay }
-  app.go_to(@skies[@selected].setting)
+  app.go_to(@candidates[@selected].setting)
   :close
 }
