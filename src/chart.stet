@@ -3,7 +3,7 @@ import unicode
 import extra/tui { Frame }
 import ./app { App }
 import ./camera { Lens, Zoom, cell_middle }
-import ./geometry { Matrix, Vector, direction, vector }
+import ./geometry { Arc, Matrix, Vector, direction, vector }
 import ./palette { Backdrop, Ink }
 import ./sheet { Sheet, cell_of, max_line_covered }
 import ./sightline
@@ -111,13 +111,13 @@ fn Chart.on_horizon(self, azimuth: F64) -> Vector {
   @app.theater.dome.from_horizon(@app.setting.front).apply(direction(azimuth, 0.0))
 }
 
-fn Chart.draw_arc(edit self, from: Vector, to: Vector, ink: Ink) {
-  @projector.trace(from, to, dot => @sheet.plot(dot, ink))
+fn Chart.draw_arc(edit self, arc: Arc, ink: Ink) {
+  @projector.trace(arc, dot => @sheet.plot(dot, ink))
 }
 
 fn Chart.draw_rim(edit self) {
   for azimuth in 0..360 by 90 {
-    @draw_arc(@on_horizon(F64(azimuth)), @on_horizon(F64(azimuth + 90)), :rim)
+    @draw_arc(Arc { from: @on_horizon(F64(azimuth)), to: @on_horizon(F64(azimuth + 90)) }, :rim)
   }
 }
 
@@ -136,12 +136,9 @@ fn Chart.draw_figures(edit self) {
   for index, figure in @app.catalog.constellations {
     ink: Ink = if @app.object == :constellation(index) { :chosen } else { :figure }
     for (first, last) in figure.lines {
-      (from, to) = (@position(first), @position(last))
-      if @shows_sunken() and part_toward(-@pole, from, to) is some((a, b)) {
-        @draw_arc(a, b, :sunken)
-      }
-
-      if part_toward(@pole, from, to) is some((a, b)) { @draw_arc(a, b, ink) }
+      arc = Arc { from: @position(first), to: @position(last) }
+      if @shows_sunken() and part_toward(-@pole, arc) is some(below) { @draw_arc(below, :sunken) }
+      if part_toward(@pole, arc) is some(above) { @draw_arc(above, ink) }
     }
   }
 }

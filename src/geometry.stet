@@ -29,8 +29,17 @@ pub fn angle_between(a: Vector, b: Vector) -> F64 {
 // The shorter great-circle arc between two unit vectors that aren't opposite. They may be the same.
 pub data Arc { from: Vector, to: Vector }
 
-pub fn Arc.middle(self) -> Vector {
+fn Arc.middle(self) -> Vector {
   (@from + @to).normalize() else panic("the ends of an arc aren't opposite")
+}
+
+// A ball that holds all of an arc, on a dome whose radius is 1.
+pub data Ball { center: Vector, radius: F64 }
+
+// Its center is the arc's middle, and no point of the arc is farther from that than the ends.
+pub fn Arc.ball(self) -> Ball {
+  center = @middle()
+  Ball { center, radius: (center - @from).length() }
 }
 
 pub fn Arc.turned(self, turn: Matrix) -> Arc {
@@ -65,4 +74,11 @@ test "a direction's angles read back" (bearing: u8, elevation: u8) {
 test "a rotation is counterclockwise" {
   expect angle_between(rotation(z_axis, 90.0).apply(x_axis), y_axis) < 1e-9
   expect angle_between(rotate(y_axis, x_axis, 90.0), z_axis) < 1e-9
+}
+
+test "an arc's ball holds all of it" (length: u8, along: u8) {
+  degrees = F64(length % 180)
+  ball = Arc { from: x_axis, to: rotate(x_axis, z_axis, degrees) }.ball()
+  point = rotate(x_axis, z_axis, degrees * F64(along) / 255.0)
+  expect (point - ball.center).length() <= ball.radius + 1e-9
 }

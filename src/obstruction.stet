@@ -122,14 +122,14 @@ pub fn Obstruction.hidden_point(
   radius: F64,
   reach: F64 = 1.0,
 ) -> Vector? {
-  middle = arc.middle()
+  ball = arc.ball()
 
   // The lines of sight to the arc fan out, and are all within this of the one to its middle.
-  margin = (middle - arc.from).length() * radius * reach
-  if @is_wide_of(eye, middle * radius, margin) { return none }
-  near = @span(eye, middle * radius, margin).overlap(Span { enter: 0.0, leave: reach })
+  margin = ball.radius * radius * reach
+  if @is_wide_of(eye, ball.center * radius, margin) { return none }
+  near = @span(eye, ball.center * radius, margin).overlap(Span { enter: 0.0, leave: reach })
   if near.enter > near.leave { return none }
-  if margin < graze { return middle }
-  @hidden_point(eye, Arc { ..arc, to: middle }, radius, near.leave)
-    else @hidden_point(eye, Arc { ..arc, from: middle }, radius, near.leave)
+  if margin < graze { return ball.center }
+  @hidden_point(eye, Arc { ..arc, to: ball.center }, radius, near.leave)
+    else @hidden_point(eye, Arc { ..arc, from: ball.center }, radius, near.leave)
 }

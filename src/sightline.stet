@@ -76,16 +76,15 @@ const finest_angle = 0.01
 
 // Returns a point of an arc that's beyond the neck angles, with the angle that it exceeds.
 fn strained_point(dome: Dome, seat: Seat, arc: Arc) -> (Trouble, Vector)? {
-  middle = arc.middle()
-  line = line_of_sight(dome, seat.eye, middle)
+  ball = arc.ball()
+  line = line_of_sight(dome, seat.eye, ball.center)
   head = head_angles(seat, line)
-  if strain(dome.neck, head) is some(trouble) { return (trouble, middle) }
+  if strain(dome.neck, head) is some(trouble) { return (trouble, ball.center) }
 
-  // The arc is inside a ball of this radius around its middle.
-  bound = (middle - arc.from).length() * dome.radius
+  bound = ball.radius * dome.radius
   if bound <= line.length() * sin(max(room_to_move(dome.neck, head), finest_angle)) { return none }
-  strained_point(dome, seat, Arc { ..arc, to: middle })
-    else strained_point(dome, seat, Arc { ..arc, from: middle })
+  strained_point(dome, seat, Arc { ..arc, to: ball.center })
+    else strained_point(dome, seat, Arc { ..arc, from: ball.center })
 }
 
 // Returns a trouble that a seat has with an arc, and the point that has it.

@@ -1,6 +1,6 @@
 // Traces arcs of the dome as unbroken runs of dots on the chart.
 import ./camera { Lens }
-import ./geometry { Vector, angle_between }
+import ./geometry { Arc, Vector, angle_between }
 
 pub data Dot { x: Int, y: Int }
 
@@ -13,19 +13,17 @@ pub fn Projector.dot(self, point: Vector) -> Dot? {
   Dot { x: try spot.x.floor().to_int(), y: try spot.y.floor().to_int() }
 }
 
-// Passes `add` the dots of the shorter great-circle arc between two points that aren't opposite,
-// and that doesn't pass through the eye. Only pieces that are wholly off the chart are left out.
-pub fn Projector.trace(self, from: Vector, to: Vector, add: fn(Dot)) {
-  middle = (from + to).normalize() else panic("the ends of an arc aren't opposite")
-  line = middle * @radius - @eye
-
-  // The arc is inside a ball of this radius around its middle.
-  bound = (middle - from).length() * @radius
+// Passes `add` the dots of an arc that doesn't pass through the eye. Only pieces that are wholly
+// off the chart are left out.
+pub fn Projector.trace(self, arc: Arc, add: fn(Dot)) {
+  ball = arc.ball()
+  line = ball.center * @radius - @eye
+  bound = ball.radius * @radius
   if bound < line.length() {
     spread = (bound / line.length()).asin().to_degrees()
     if angle_between(line, @lens.camera.forward) - spread > @lens.reach { return }
     if spread <= @straight_enough() {
-      if @dot(from) is some(first) and @dot(to) is some(last) {
+      if @dot(arc.from) is some(first) and @dot(arc.to) is some(last) {
         for dot in dots_between(first, last) { add(dot) }
       }
 
@@ -33,8 +31,8 @@ pub fn Projector.trace(self, from: Vector, to: Vector, add: fn(Dot)) {
     }
   }
 
-  @trace(from, middle, add)
-  @trace(middle, to, add)
+  @trace(Arc { ..arc, to: ball.center }, add)
+  @trace(Arc { ..arc, from: ball.center }, add)
 }
 
 // How small an angle a piece has to be within to be drawn straight. On a chart that reaches nearly
@@ -72,11 +70,11 @@ fn dots_between(from: Dot, to: Dot) -> List<Dot> {
 }
 
 // Returns the part of an arc that's on the side of the rim where `pole` is, or none if none is.
-pub fn part_toward(pole: Vector, from: Vector, to: Vector) -> (Vector, Vector)? {
-  (first, last) = (from.dot(pole), to.dot(pole))
-  if first >= 0.0 and last >= 0.0 { return (from, to) }
+pub fn part_toward(pole: Vector, arc: Arc) -> Arc? {
+  (first, last) = (arc.from.dot(pole), arc.to.dot(pole))
+  if first >= 0.0 and last >= 0.0 { return arc }
   if first < 0.0 and last < 0.0 { return none }
-  crossing = (from * last.abs() + to * first.abs()).normalize()
+  crossing = (arc.from * last.abs() + arc.to * first.abs()).normalize()
     else panic("the ends of an arc aren't opposite")
-  if first >= 0.0 { (from, crossing) } else { (crossing, to) }
+  if first >= 0.0 { Arc { ..arc, to: crossing } } else { Arc { ..arc, from: crossing } }
 }

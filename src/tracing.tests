@@ -3,9 +3,9 @@ import ./camera { Camera, Way, Zoom }
 import ./geometry { direction, z_axis }
 import ./helpers { any_direction, between }
 
-fn traced(projector: Projector, from: Vector, to: Vector) -> List<Dot> {
+fn traced(projector: Projector, arc: Arc) -> List<Dot> {
   var dots = List<Dot>()
-  projector.trace(from, to, dot => dots.push(dot))
+  projector.trace(arc, dot => dots.push(dot))
   dots
 }
 
@@ -22,7 +22,7 @@ test "a figure over the top or across the seam stays in one piece while it's pan
   for _ in 0..40 {
     view = view.panned(way, 2.0, z_axis)
     projector = Projector { lens: Lens(view, :field_130, 80, 30), eye: Vector.zero(), radius: 7.5 }
-    dots = traced(projector, from, to)
+    dots = traced(projector, Arc { from, to })
     expect dots.first() == projector.dot(from) and dots.last() == projector.dot(to)
     for i in 1..dots.size { expect apart(dots[i - 1], dots[i]) <= 1 }
   }
@@ -33,7 +33,7 @@ test "a line behind the camera doesn't streak across the chart" {
   (columns, rows) = each((80, 24), (300, 5))
   lens = Lens(view, :whole_dome, columns, rows)
   projector = Projector { lens, eye: Vector.zero(), radius: 7.5 }
-  dots = traced(projector, direction(179.0, 0.0), direction(-179.0, 0.0))
+  dots = traced(projector, Arc { from: direction(179.0, 0.0), to: direction(-179.0, 0.0) })
   expect dots.all(dot => dot.x < 0 or dot.x >= columns * 2)
 }
 
@@ -58,7 +58,7 @@ test "from any eye, the dots cover all of the arc that's in view, and nothing el
     if projector.dot(point) is some(dot) and is_on_chart(dot, 5) { plain.add(dot) }
   }
 
-  dots = traced(projector, from, to)
+  dots = traced(projector, Arc { from, to })
   for wanted in plain {
     if is_on_chart(wanted, 0) { expect dots.any(dot => apart(dot, wanted) <= 1) }
   }
@@ -74,9 +74,9 @@ fn is_on_chart(dot: Dot, margin: Int) -> Bool {
 
 test "the parts of an arc above and below the rim meet on it" {
   (from, to) = (direction(0.0, 30.0), direction(0.0, -10.0))
-  above = part_toward(z_axis, from, to) else panic("it begins above")
-  below = part_toward(-z_axis, from, to) else panic("it ends below")
-  expect above.0 == from and above.1 == below.0 and below.1 == to
-  expect angle_between(above.1, direction(0.0, 0.0)) < 1e-9
-  expect part_toward(z_axis, to, to) is none
+  above = part_toward(z_axis, Arc { from, to }) else panic("it begins above")
+  below = part_toward(-z_axis, Arc { from, to }) else panic("it ends below")
+  expect above.from == from and above.to == below.from and below.to == to
+  expect angle_between(above.to, direction(0.0, 0.0)) < 1e-9
+  expect part_toward(z_axis, Arc { from: to, to }) is none
 }
