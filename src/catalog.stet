@@ -1,10 +1,9 @@
 // The star list and the constellation lines.
 import csv
-import text_search
-import unicode
 import ./astronomy
 import ./geometry { Vector, angle_between }
 import ./input { Mistake, mistake_at }
+import ./names { object_key }
 
 // `name` is empty for a star that has none.
 pub data Star { id: Text, name: Text, position: Vector, magnitude: F64 }
@@ -29,31 +28,6 @@ pub spec fn Constellation.is_whole(self, star_count: Int) -> Bool {
       star < star_count and any line in @lines { line.0 == star or line.1 == star }
     }
 }
-
-const visible_ascii = ascii_set_where(c => c is '!'..='~')
-
-// Whether it's only words in ASCII, with one space between each two.
-fn is_plainly_spaced(name: Str) -> Bool {
-  var is_in_word = false
-  for byte in name.bytes {
-    if not (visible_ascii.has(byte) or (is_in_word and byte == ' ')) { return false }
-    is_in_word = byte != ' '
-  }
-
-  is_in_word
-}
-
-// A name's words with one space between each two. A zero-width space counts as nothing.
-pub fn evenly_spaced(take name: Text) -> Text {
-  // A search goes through every name at each key, and nearly all of them are fine as they are.
-  if is_plainly_spaced(name) { return name }
-  unicode.words(name.replace("\u{200b}", "")).join(" ")
-}
-
-// What the names of stars and constellations are compared by: it has no capitals, no accents and no
-// extra spaces. `fold` alone would keep some rare capitals. The spacing comes last, since dropping
-// a mark can bring two spaces together.
-pub fn name_key(name: Str) -> Text { evenly_spaced(text_search.fold(unicode.name_key(name))) }
 
 type Hours = F64 where 0.0 <= it <= 24.0, "must be in hours, from 0 to 24"
 type Magnitude = F64 where it.is_finite(), "must be a number"
@@ -99,7 +73,7 @@ pub fn Catalog.read_lines(edit self, text: Str) {
   for index, star in @stars { by_id[star.id] = index }
 
   for (line, row) in input.rows<LineRow>(text) {
-    name = spellings.get_or_insert(name_key(row.constellation), row.constellation)
+    name = spellings.get_or_insert(object_key(row.constellation), row.constellation)
     var stroke = List<Size>()
     for id in row.stars.words() {
       stroke.push(by_id.get(id) else fail mistake_at(line, "no star has the id {id}"))

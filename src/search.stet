@@ -1,7 +1,7 @@
 // The objects that can be searched for, and finding them by name.
-import unicode
-import ./catalog { Catalog, evenly_spaced, name_key }
+import ./catalog { Catalog }
 import ./geometry { Arc, Vector }
+import ./names { accented_key, object_key }
 
 // A position in one of the catalog's two lists.
 pub type Object = star(Size) | constellation(Size)
@@ -72,12 +72,10 @@ pub fn Object.arcs(self, catalog: Catalog) -> List<Arc> {
   arcs
 }
 
-fn accented_key(name: Str) -> Text { evenly_spaced(unicode.name_key(name)) }
-
 // How well a name matches, where 0 is best, or none if it doesn't. `wanted` is the key of `typed`.
 fn rank(name: Str, typed: Str, wanted: Str) -> Int? {
   if name.is_empty() { return none }
-  key = name_key(name)
+  key = object_key(name)
   if key == wanted {
     return if accented_key(name) == accented_key(typed) { 0 } else { 1 }
   }
@@ -90,7 +88,7 @@ fn rank(name: Str, typed: Str, wanted: Str) -> Int? {
 // of those the ones whose accents are as typed. Among equals, constellations come first and then
 // the brighter stars.
 pub fn find(catalog: Catalog, typed: Str) -> List<Object> {
-  wanted = name_key(typed)
+  wanted = object_key(typed)
   var found = List<(Int, Object)>()
   for i, figure in catalog.constellations {
     if rank(figure.name, typed, wanted) is some(place) { found.push((place, :constellation(i))) }

@@ -1,5 +1,5 @@
 import json
-import text_search
+import unicode
 import ./helpers { sample_app }
 import ./tour { Stop }
 import ./tour_file
@@ -109,21 +109,6 @@ test "spacing has no say in the order of a search" (listed: Spacing, typed: Spac
   expect find(Catalog.read(stars), typed.name()) == [:star(2), :star(3), :star(1), :star(0)]
 }
 
-test "what matches with its spacing as typed still matches" {
-  pieces = ["и", " ", "\t", "\u{a0}", "\u{200b}", "\u{306}"]
-  texts = List.filled_by(pieces.size.pow(3), code => {
-    [1, pieces.size, pieces.size.pow(2)].map(place => pieces[code / place % pieces.size]).join("")
-  })
-
-  for name in texts {
-    for typed in texts {
-      keys = [name, typed].map(text => text_search.fold(unicode.name_key(text)))
-      if keys[0] == keys[1] { expect name_key(name) == name_key(typed) }
-      if keys[0].contains(keys[1]) { expect name_key(name).contains(name_key(typed)) }
-    }
-  }
-}
-
 test "every Latin letter with marks is its plain letter, however it's stored" {
   for code in 0xc0..0x1f00 {
     letter = Char.of(u32(code)) else panic("these are all characters")
@@ -177,10 +162,6 @@ test "a search lists just the names that match, in their order" (names: List<Let
 
     expect find(catalog, written(typed)) == wanted
   }
-}
-
-test "letters that aren't a letter and a mark are treated as README.md says" {
-  expect name_key("Ø ł đ Æ œ ß Þ Й ’ –") == "o l d ae oe ss þ й ' -"
 }
 
 test "what matches apart from its capitals matches apart from its accents too" {

@@ -2,10 +2,10 @@
 // dome's sphere: x is to the audience's right, y is toward the front and z is up.
 import csv
 import json { Json }
-import unicode
 import ./astronomy { Place }
 import ./geometry { Matrix, Vector, direction, rotate, rotation, vector, x_axis, z_axis }
 import ./input { Mistake, mistake_at }
+import ./names { seat_key }
 import ./obstruction { Extent, Meters, Obstruction }
 
 pub type Acute = F64 where 0.0 <= it <= 90.0, "must be in degrees, from 0 to 90"
@@ -66,7 +66,7 @@ pub fn Theater.read(take dome: Dome, seat_list: Str) -> Theater {
   var seats = List<Seat>(), names = Set<Text>()
   for (line, row) in seat_rows(seat_list) {
     eye = vector(row.x, row.y, row.z)
-    if not names.add(unicode.name_key(row.seat)) {
+    if not names.add(seat_key(row.seat)) {
       fail mistake_at(line, "seat {row.seat} is listed twice")
     }
 

@@ -1,7 +1,8 @@
 // A tour as JSON. Objects are saved by id or name, so that the star list can change.
 import json { Json }
-import ./catalog { Catalog, name_key }
+import ./catalog { Catalog }
 import ./input { Mistake }
+import ./names { object_key }
 import ./search { Object }
 import ./setting { Setting }
 import ./tour { Stop }
@@ -40,7 +41,7 @@ fn look_up(wanted: Subject, catalog: Catalog) -> Object {
     :star(id) => :star(catalog.stars.find_where(star => star.id == id)
       else fail Mistake { message: "no star has the id {id}" })
     :constellation(name) => :constellation(
-      catalog.constellations.find_where(figure => name_key(figure.name) == name_key(name))
+      catalog.constellations.find_where(figure => object_key(figure.name) == object_key(name))
         else fail Mistake { message: "no constellation is called {name}" }
     )
   }

@@ -1,8 +1,8 @@
 // The list of seats, which typing narrows.
-import unicode
 import extra/term_ui as ui
 import ../app { App }
 import ../dialogs { Outcome, list_rows }
+import ../names { seat_key }
 import ../palette { Ink }
 import ../panel
 
@@ -23,7 +23,7 @@ fn seat_rows(app: App, wanted: Str) -> List<SeatRow> {
     sight = sights.get(i)
     is_in_group = sight is some(seen)
       and (seen.category.name == wanted or (seen.is_comfortable() and wanted == "comfortable"))
-    if not (is_in_group or unicode.name_key(seat.name).starts_with(wanted)) { continue }
+    if not (is_in_group or seat_key(seat.name).starts_with(wanted)) { continue }
     rows.push(match sight {
       some(seen) => SeatRow {
         seat: i,
@@ -39,9 +39,9 @@ fn seat_rows(app: App, wanted: Str) -> List<SeatRow> {
 
 // Lists what's typed, with the cursor on the seat that has that whole name, if there's one.
 fn SeatList.narrow(edit self, app: App) {
-  wanted = unicode.name_key(@typed)
+  wanted = seat_key(@typed)
   rows = seat_rows(app, wanted)
-  exact = rows.find_where(row => unicode.name_key(app.theater.seats[row.seat].name) == wanted)
+  exact = rows.find_where(row => seat_key(app.theater.seats[row.seat].name) == wanted)
   (@rows, @selected) = (Frozen.of(rows), exact else 0)
 }
 

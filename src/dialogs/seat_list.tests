@@ -17,6 +17,13 @@ test "the seat whose whole name is typed is selected, though another is listed f
   expect screen.app.theater.seats[screen.app.seat].name == "A1"
 }
 
+test "a typed name has to have its seat's accents and inner spaces, but not its capitals" {
+  (typed, wanted) = each(("a 1", 0), ("ä 1", 1), ("a  1", 2))
+  var screen = Screen(app_with(seats: "seat,x,y,z\nA 1,0,2,0\nÄ 1,1,2,0\nA  1,2,2,0\n"))
+  _ = type_keys(edit screen, "g{typed}")
+  expect screen.stack is [:seats(list)] and list.rows.value.map(row => row.seat) == [wanted]
+}
+
 test "the list of seats can be narrowed to a category" {
   screen = screen_after("/rigel\rghidden")
   expect screen.contains("blocked by star ball") and not screen.contains("too ")
