@@ -23,6 +23,11 @@ pub fn make(app: App, usual: [Proposal]) -> Offer {
 
 fn total_comfortable(choices: [Choice]) -> Int { choices.sum(choice => choice.count) }
 
+// The front with the least rank is the best.
+fn rank(choices: [Choice]) -> (Int, Int, Int) {
+  (-total_comfortable(choices), choices.sum(choice => choice.change), heading(choices[0].front))
+}
+
 fn costs_no_seat(choices: [Choice], usual: [Proposal]) -> Bool {
   for i, choice in choices {
     if choice.count < usual[i].before.count { return false }
@@ -58,15 +63,7 @@ fn choose(shared: [List<Choice>], usual: [Proposal]) -> Offer {
   useful = shared.filter(choices => total_comfortable(choices) > 0)
   if useful.is_empty() { return :refusal(:suits_nobody) }
 
-  best = useful
-      .filter(choices => costs_no_seat(choices, usual))
-      .min_by(
-        choices => (
-          -total_comfortable(choices),
-          choices.sum(choice => choice.change),
-          heading(choices[0].front),
-        )
-      )
+  best = useful.filter(choices => costs_no_seat(choices, usual)).min_by(choices => rank(choices))
     else return :refusal(:costs_seats)
 
   :plan(List.filled_by(usual.size, i => Proposal {

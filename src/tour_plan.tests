@@ -5,10 +5,9 @@ import ./setting { Setting }
 // Writes each stop as its count before, and its front and count after.
 fn summary(app: App) -> Text {
   plan = make(app)
-  rows = plan
-    .map(proposal => "{proposal.before.count} {proposal.after.front}° {proposal.after.count}")
-    .join(", ")
-  "{rows}; turns {turns(plan.map(proposal => proposal.before))} {turns(plan.map(proposal => proposal.after))}"
+  (before, after) = (plan.map(proposal => proposal.before), plan.map(proposal => proposal.after))
+  rows = List.filled_by(plan.size, i => "{before[i].count} {after[i].front}° {after[i].count}")
+  "{rows.join(", ")}; turns {turns(before)} {turns(after)}"
 }
 
 test "eight stops need three turns" {
