@@ -12,10 +12,15 @@ import ../sightline { Category }
 import ../tour { Stop }
 import ./plan_list { PlanList }
 
-// The list is drawn from the tour itself. Counting a stop's seats is too slow to do at every key,
-// so `cache` remembers each stop's row. It goes by the stop and not by its position, so no edit of
-// the tour can make it wrong.
-pub type TourList { selected: Size, cache: Frozen<Map<StopKey, Text>> = Frozen.of(Map()) }
+// The list is drawn from the tour itself.
+pub type TourList {
+  selected: Size,
+  // Counting a stop's seats is too slow to do at every key, so this remembers each stop's row. It
+  // goes by the stop and not by its position, so moving and removing stops can't make it wrong.
+  cache: Frozen<Map<StopKey, Text>> = Frozen.of(Map()),
+  // This is true when the list opens or is uncovered. It spares a long tour a search at every key.
+  may_have_new_stops: Bool = true,
+}
 
 pub fn TourList.new(app: App) -> TourList { TourList { selected: app.tour.current() else 0 } }
 
@@ -48,16 +53,22 @@ fn TourList.fill_cache(edit self, app: App) {
     row = stop_row(app, stop)
     @cache.edit_value(rows => rows[key_of(stop)] = row)
   }
+
+  @may_have_new_stops = false
 }
 
 pub fn TourList.show(edit self, edit app: App) -> Outcome {
-  if is_typed('f') { return :open(:plan(PlanList(app))) }
+  if is_typed('f') {
+    @may_have_new_stops = true
+    return :open(:plan(PlanList(app)))
+  }
+
   if app.tour.stops.is_empty() {
     ui.text("No stops yet. Search for an object, and press m to add it.")
     return :stay
   }
 
-  @fill_cache(app)
+  if @may_have_new_stops { @fill_cache(app) }
   ui.label(
     "object         front     time    ahead overhead   behind   hidden comfortable",
     style: palette.style(:muted),
