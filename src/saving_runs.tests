@@ -17,6 +17,14 @@ fn run_beside<E>(tour: Str = "show.json", outsider: fn() fails E) -> u8 {
   tasks.all(() => outsider(), () => run_main()).1
 }
 
+test "README.md's first tour goes as it says" {
+  run_as_written()
+  Env.arguments = ["--time", "2027-01-07 21:00+00:00", "--tour", "show.json"]
+  Stdin.after(1s, "/orion\rm/sirius\rmof\r\x1bq")
+  expect run_main() == 0
+  expect io.read_text("show.json") == saved_text(touring("Orion@150, Sirius@150"))
+}
+
 test "the tour is saved as it changes, and is there the next time" {
   run_as_written()
   Env.arguments = ["--tour", "show.json"]
